@@ -1,18 +1,40 @@
-// The record of who holds each section of the possession.
+// The record of who holds each section of the possession, and of which sites are protected.
 import ./run { Run }
 
 // A crew or a train, by its position in the plan.
 pub type MoverId = Size
 
-// `holders` has a place for each section, starting at the first limit.
-pub type Possession { limits: Run, holders: List<MoverId?> }
-  where holders.size == limits.last - limits.first + 1
+pub type SiteState = unopened | open | closed
 
-pub fn Possession.new(limits: Run) -> Possession {
+// `holders` has a place for each section, starting at the first limit. `sites` has one for each
+// mover, which is none for a train.
+pub type Possession { limits: Run, holders: List<MoverId?>, pub readonly sites: List<SiteState?> }
+  where holders.size == limits.last - limits.first + 1
+  // A crew is never on the track unless its protection is open.
+  claim every holder in @holders {
+    if holder is some(mover) { mover < @sites.size and @sites[mover] is none | some(:open) }
+  }
+
+// An open worksite. The only way to be rid of one is `Possession.close`.
+pub unique type Protection { pub readonly crew: MoverId } must finish
+
+// The declaration that the line is safe for passengers. Only `Possession.hand_back` makes one.
+pub type Handback { pub readonly at: Int }
+
+// `is_crew` says, of each mover, whether it has a site.
+pub fn Possession.new(limits: Run, is_crew: [Bool]) -> Possession {
   claim result.limits == limits
   claim every section: Int { result.holder(section) is none }
+  claim result.sites.size == is_crew.size
+  claim every mover, has_site in is_crew {
+    result.sites[mover] == if has_site { some(SiteState.unopened) } else { none }
+  }
 
-  Possession { limits, holders: List.filled(limits.count(), none) }
+  Possession {
+    limits,
+    holders: List.filled(limits.count(), none),
+    sites: is_crew.map(has_site => if has_site { some(SiteState.unopened) } else { none }),
+  }
 }
 
 // Nobody holds a section that's outside the limits.
@@ -36,8 +58,9 @@ pub fn Possession.can_grant(self, run: Run) -> Bool {
 
 // Gives the mover the whole run and returns true, or changes nothing and returns false.
 pub fn Possession.reserve(edit self, mover: MoverId, run: Run) -> Bool {
+  require mover < @sites.size and @sites[mover] is none | some(:open)
   claim result == (old self).can_grant(run)
-  claim @limits == old @limits
+  claim @limits == old @limits and @sites == old @sites
   claim every section: Int {
     @holder(section)
       == if result and run.first <= section <= run.last {
@@ -62,10 +85,52 @@ pub fn Possession.reserve(edit self, mover: MoverId, run: Run) -> Bool {
 pub fn Possession.release(edit self, mover: MoverId, section: Int) {
   require @holder(section) == mover
   claim @holder(section) is none
-  claim @limits == old @limits
+  claim @limits == old @limits and @sites == old @sites
   claim every other: Int {
     other == section or @holder(other) == (old self).holder(other)
   }
 
   @holders[section - @limits.first] = none
+}
+
+pub fn Possession.open(edit self, crew: MoverId) -> Protection {
+  require crew < @sites.size and @sites[crew] == :unopened
+  claim result.crew == crew and @sites[crew] == :open
+  claim @sites.size == (old @sites).size
+  claim every other, site in @sites { other == crew or site == (old @sites)[other] }
+  claim @limits == old @limits and @holders == old @holders
+
+  @sites[crew] = :open
+  Protection { crew }
+}
+
+// Closes the site, and frees any sections that its crew holds.
+pub fn Possession.close(edit self, take protection: Protection) {
+  require protection.crew < @sites.size and @sites[protection.crew] == :open
+  claim @sites[old protection.crew] == :closed
+  claim @sites.size == (old @sites).size
+  claim every other, site in @sites { other == old protection.crew or site == (old @sites)[other] }
+  claim @limits == old @limits
+  claim every section: Int {
+    held_by = (old self).holder(section)
+    @holder(section) == if held_by == old protection.crew { none } else { held_by }
+  }
+
+  Protection { crew } = take protection
+  for edit holder in @holders {
+    if holder == crew { holder = none }
+  }
+
+  @sites[crew] = :closed
+}
+
+// A site that's yet to open prevents the handback too, since its crew is still to come.
+pub fn Possession.hand_back(self, now: Int) -> Handback? {
+  claim (result is not none)
+    == (every site in @sites { site is none | some(:closed) }
+      and every section in @limits.first..=@limits.last { @holder(section) is none })
+  claim if result is some(handback) { handback.at == now }
+
+  is_clear = @sites.all(site => site is none | some(:closed)) and @can_grant(@limits)
+  if is_clear { Handback { at: now } } else { none }
 }
