@@ -4,6 +4,9 @@ import ./run { Run }
 // A crew or a train, by its position in the plan.
 pub type MoverId = Size
 
+// How the tasks of crews and trains share one possession.
+pub shared port Line = Possession { holder, can_grant, reserve, release, open, close, hand_back }
+
 pub type SiteState = unopened | open | closed
 
 // `holders` has a place for each section, starting at the first limit. `sites` has one for each

@@ -1,0 +1,139 @@
+// The simulated clock, and the tasks' waits on it.
+//
+// Each mover is a task that runs until it has to wait, for a time or for sections. Once they're all
+// waiting, the dispatcher decides who goes next. Sections are offered to one mover at a time, so
+// the order in which tasks happen to run never affects who gets them.
+import tasks
+import ./possession { Line, MoverId }
+import ./run { Run }
+
+// A length of time, or a time that's counted from the start of the possession.
+pub type Seconds = Int where 0 <= it
+
+pub shared port Dispatch = Schedule { now, set_state, wake_reason, is_quiet, wake_next }
+
+pub type Wake =
+  | alarm     // The time that the mover named has come.
+  | turn      // Its sections are free, and stay so until it next waits.
+  | deadlock  // Its sections will never be free.
+
+pub data Request { run: Run, since: Seconds }
+
+pub type State = running(Wake) | waiting(request: Request?, alarm: Seconds?) | finished
+
+pub type Schedule { time: Seconds, states: List<State> }
+  // The clock never passes an alarm.
+  claim every state in @states {
+    if state.alarm() is some(alarm) { alarm >= @time }
+  }
+
+const state_changed = tasks.Notify.new()
+const mover_woken = tasks.Notify.new()
+
+pub fn Schedule.new(mover_count: Size) -> Schedule {
+  Schedule { time: 0, states: List.filled(mover_count, :running(:alarm)) }
+}
+
+fn Schedule.now(self) -> Seconds { @time }
+
+fn Schedule.set_state(edit self, mover: MoverId, state: State) {
+  require state.alarm() is not some(time) or time >= @time
+
+  @states[mover] = state
+  state_changed.wake_all()
+}
+
+fn Schedule.wake_reason(self, mover: MoverId) -> Wake? {
+  if @states[mover] is :running(reason) { reason } else { none }
+}
+
+fn Schedule.is_quiet(self) -> Bool { not @states.any(state => state is :running(_)) }
+
+fn State.alarm(self) -> Seconds? {
+  if self is :waiting(_, alarm) { alarm } else { none }
+}
+
+fn Schedule.next_alarm(self) -> Seconds? { @states.filter_map(state => state.alarm()).min() }
+
+// Of the movers whose sections are free, returns the one that has waited longest, or on a tie, the
+// one that's first in the plan.
+fn Schedule.next_turn(self) -> MoverId? {
+  var best: MoverId? = none, best_since = Int.max_value()
+  for mover, state in @states {
+    :waiting(some(request), _) = state else continue
+    if request.since < best_since and Line.can_grant(request.run) {
+      best = mover
+      best_since = request.since
+    }
+  }
+
+  best
+}
+
+fn Schedule.wake(edit self, mover: MoverId, reason: Wake) {
+  @states[mover] = :running(reason)
+  mover_woken.derive(mover).wake_all()
+}
+
+// Wakes whoever goes next, moving the clock on if need be. Returns false once all have finished.
+fn Schedule.wake_next(edit self) -> Bool {
+  claim @time >= old @time
+
+  next_alarm = @next_alarm()
+
+  // Alarms go first, so that everyone who acts at this time has asked before any turn is given.
+  if next_alarm != @time and @next_turn() is some(mover) {
+    @wake(mover, :turn)
+  } else if next_alarm is some(time) {
+    @time = time
+    for mover in 0..@states.size {
+      if @states[mover].alarm() == time { @wake(mover, :alarm) }
+    }
+  } else {
+    for mover in 0..@states.size {
+      if @states[mover] is :waiting(_, _) { @wake(mover, :deadlock) }
+    }
+  }
+
+  not @is_quiet()
+}
+
+fn dispatch() {
+  loop {
+    if not state_changed.wait_until(forever, () => Dispatch.is_quiet()) {
+      panic("nothing cancels the dispatcher")
+    }
+
+    if not Dispatch.wake_next() { return }
+  }
+}
+
+// Runs `f` in a task for each of the schedule's movers, and returns their results in order.
+pub fn run_movers<T>(mover_count: Size, f: concurrent fn(MoverId) -> T) -> List<T> {
+  (results, _) = tasks.all(
+    () => tasks.map_index(mover_count, mover => {
+      outcome = f(mover)
+      Dispatch.set_state(mover, :finished)
+      outcome
+    }),
+    () => dispatch(),
+  )
+
+  results
+}
+
+fn wait(mover: MoverId, request: Request?, alarm: Seconds?) -> Wake {
+  Dispatch.set_state(mover, :waiting(request, alarm))
+  :ok(reason) = mover_woken.derive(mover).wait_for_item(() => Dispatch.wake_reason(mover))
+    else panic("nothing cancels a mover")
+  reason
+}
+
+pub fn sleep_until(mover: MoverId, time: Seconds) { _ = wait(mover, none, time) }
+
+pub fn sleep(mover: MoverId, duration: Seconds) { sleep_until(mover, Dispatch.now() + duration) }
+
+// Waits until it's this mover's turn to reserve the run, or else until `give_up_at`.
+pub fn wait_for_turn(mover: MoverId, run: Run, give_up_at: Seconds? = none) -> Wake {
+  wait(mover, Request { run, since: Dispatch.now() }, give_up_at)
+}
