@@ -1,4 +1,4 @@
-fn sections(first: u8, last: u8) -> Run { Run { first, last } }
+import ./builders { sections }
 
 // Movers 0 and 1 are trains, and 2 is a crew.
 fn three_to_seven() -> Possession { Possession.new(sections(3, 7), [false, false, true]) }

@@ -1,0 +1,47 @@
+// A crew's task.
+import ./outcome { Ending, Journal, Outcome, Stage }
+import ./plan { Crew }
+import ./possession { Line, MoverId }
+import ./schedule { Dispatch, Seconds }
+
+pub fn run_crew(id: MoverId, crew: Crew) -> Outcome {
+  // Whatever happens to the crew, its protection is opened once and closed once.
+  claim Line.open.calls.size == 1 and Line.close.calls.size == 1
+  claim before Line.open(opened) { opened == id }
+
+  var journal = Journal {}
+  protection = Line.open(id)
+  ending = match journal.wait_for_turn(id, crew.site, crew.abandon_at) {
+    :alarm => Ending.abandoned(:waiting, Dispatch.now())
+    :deadlock => :abandoned(:deadlocked, Dispatch.now())
+    :turn => {
+      if not Line.reserve(id, crew.site) { panic("a site is free on its crew's turn") }
+      journal.begin_hold(crew.site)
+      occupy_site(id, crew)
+    }
+  }
+
+  Line.close(take protection)
+  journal.end_hold()
+  Outcome { ending, ended_at: Dispatch.now(), journal }
+}
+
+// A crew that has gone on the track has to clear it, even if it's abandoned.
+fn occupy_site(id: MoverId, crew: Crew) -> Ending {
+  ending = set_up_and_work(id, crew)
+  schedule.sleep(id, crew.clearing)
+  ending
+}
+
+fn set_up_and_work(id: MoverId, crew: Crew) -> Ending {
+  for (stage, duration) in [(Stage.setup, crew.setup), (Stage.work, crew.work)] {
+    if crew.abandon_at is some(cutoff) and cutoff < Dispatch.now() + duration {
+      schedule.sleep_until(id, cutoff)
+      return :abandoned(stage, cutoff)
+    }
+
+    schedule.sleep(id, duration)
+  }
+
+  :completed
+}

@@ -1,0 +1,40 @@
+// What happened to one mover in the night, as its task recorded it.
+import ./possession { MoverId }
+import ./run { Run }
+import ./schedule { Dispatch, Seconds, Wake }
+
+// A time for which a run was held or waited for. `until` is none if a deadlock means it never ends.
+pub data Spell { run: Run, from: Seconds, until: Seconds? }
+
+// How far a crew had got when it was abandoned.
+pub type Stage = waiting | deadlocked | setup | work
+
+pub type Ending = completed | abandoned(Stage, at: Seconds)
+
+pub data Journal { waits: List<Spell> = [], holds: List<Spell> = [] }
+
+// `ended_at` is when the site was closed.
+pub data Outcome { ending: Ending, ended_at: Seconds, journal: Journal }
+
+// Waits for the mover's turn to reserve the run, and records the wait if it wasn't instant.
+pub fn Journal.wait_for_turn(
+  edit self,
+  mover: MoverId,
+  run: Run,
+  give_up_at: Seconds? = none,
+) -> Wake {
+  from = Dispatch.now()
+  reason = schedule.wait_for_turn(mover, run, give_up_at)
+  until = if reason is :deadlock { none } else { some(Dispatch.now()) }
+  if until != from { @waits.push(Spell { run, from, until }) }
+  reason
+}
+
+pub fn Journal.begin_hold(edit self, run: Run) {
+  @holds.push(Spell { run, from: Dispatch.now(), until: none })
+}
+
+// Ends the latest hold, if there's been one.
+pub fn Journal.end_hold(edit self) {
+  if edit @holds.last() is some(hold) { hold.until = Dispatch.now() }
+}
