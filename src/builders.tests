@@ -1,5 +1,5 @@
 // Short ways to write a plan in a test.
-import ./plan { Crew, Mover, Plan }
+import ./plan { Crew, Mover, Plan, Stop, Train }
 import ./run { Run }
 import ./schedule { Seconds }
 
@@ -11,5 +11,13 @@ pub fn crew_at(site: Run, start: Seconds, abandon_at: Seconds? = none) -> Mover 
   Mover { name: "C", start, job: :crew(job) }
 }
 
-// A plan for sections 1 to 5.
-pub fn plan_of(movers: [Mover]) -> Plan { Plan { limits: sections(1, 5), movers } }
+// A train that runs at 10 metres a second. Each stop is a section and its unloading time.
+pub fn train_via(stops: [(u8, u8)], start: Seconds) -> Mover {
+  route = stops.map(((section, unloading)) => Stop { section, unloading })
+  Mover { name: "T", start, job: :train(Train { speed: 36_000_000, route }) }
+}
+
+// A plan for sections 1 to 5, each of which takes a `train_via` 10s.
+pub fn plan_of(movers: [Mover]) -> Plan {
+  Plan { limits: sections(1, 5), lengths: List.filled(5, 100), movers }
+}

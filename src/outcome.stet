@@ -9,11 +9,14 @@ pub data Spell { run: Run, from: Seconds, until: Seconds? }
 // How far a crew had got when it was abandoned.
 pub type Stage = waiting | deadlocked | setup | work
 
-pub type Ending = completed | abandoned(Stage, at: Seconds)
+pub type Ending =
+  | completed
+  | abandoned(Stage, at: Seconds)  // Only a crew is abandoned.
+  | stuck                          // Only a train is left in a deadlock.
 
 pub data Journal { waits: List<Spell> = [], holds: List<Spell> = [] }
 
-// `ended_at` is when the site was closed.
+// `ended_at` is when the site was closed, the train left, or the deadlock was found.
 pub data Outcome { ending: Ending, ended_at: Seconds, journal: Journal }
 
 // Waits for the mover's turn to reserve the run, and records the wait if it wasn't instant.

@@ -1,6 +1,11 @@
 // What the planner intends for the night. Times are counted from the start of the possession.
-import ./run { Run }
+import ./run { Run, Section }
 import ./schedule { Seconds }
+
+pub type Metres = Int where 1 <= it <= 4_294_967_295
+
+// In millimetres an hour, which is exact for both miles and kilometres.
+pub type Speed = Int where 1 <= it
 
 pub data Crew {
   site: Run,
@@ -10,8 +15,18 @@ pub data Crew {
   abandon_at: Seconds? = none,  // If the work isn't finished by this time, the crew stops.
 }
 
-pub type Job = crew(Crew)
+pub data Stop { section: Section, unloading: Seconds = 0 }
+
+// The train enters at the route's first stop, runs through every section on the way to each of the
+// others, and leaves from the last.
+pub data Train { speed: Speed, route: List<Stop> } where route.size > 0
+
+pub type Job = crew(Crew) | train(Train)
 
 pub data Mover { name: Text, start: Seconds, job: Job }
 
-pub data Plan { limits: Run, movers: List<Mover> }
+// `lengths` has the length of each section, starting at the first limit.
+pub data Plan { limits: Run, lengths: List<Metres>, movers: List<Mover> }
+  where lengths.size == limits.last - limits.first + 1
+
+pub fn Plan.length_of(self, section: Section) -> Metres { @lengths[section - @limits.first] }

@@ -4,6 +4,7 @@ import ./outcome { Outcome }
 import ./plan { Plan }
 import ./possession { Handback, Line, Possession }
 import ./schedule { Dispatch, Schedule }
+import ./train
 
 // `outcomes` is in the order of the plan's movers.
 pub data Night { outcomes: List<Outcome>, handback: Handback? }
@@ -23,6 +24,7 @@ fn run_night(plan: Plan) -> Night {
       schedule.sleep_until(id, mover.start)
       match mover.job {
         :crew(details) => crew.run_crew(id, details)
+        :train(details) => train.run_train(id, details, plan)
       }
     })
 

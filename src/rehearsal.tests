@@ -1,4 +1,4 @@
-import ./builders { crew_at, plan_of, sections }
+import ./builders { crew_at, plan_of, sections, train_via }
 import ./outcome { Ending, Spell }
 
 fn Night.endings(self) -> List<(Ending, Int)> {
@@ -44,4 +44,40 @@ test "a crew that's abandoned while it waits still closes its site" {
   expect night.endings() == [(:completed, 130), (:abandoned(:waiting, 60), 60)]
   expect night.outcomes[1].journal.holds.is_empty()
   expect night.handback?.at == 130
+}
+
+fn spell(section: u8, from: u8, until: u8?) -> Spell {
+  Spell { run: sections(section, section), from, until: until.map(time => Int(time)) }
+}
+
+test "a train runs in, unloads and runs back out, a section at a time" {
+  night = rehearse(plan_of([train_via([(1, 0), (3, 50), (1, 0)], 5)]))
+  expect night.outcomes[0].journal.holds
+    == [spell(1, 5, 15), spell(2, 15, 25), spell(3, 25, 85), spell(2, 85, 95), spell(1, 95, 105)]
+  expect night.handback?.at == 105
+}
+
+test "a train keeps its section while it waits for a site, and holds up the one behind" {
+  night = rehearse(plan_of([
+    crew_at(sections(3, 3), 0),
+    train_via([(1, 0), (5, 0)], 0),
+    train_via([(1, 0), (5, 0)], 10),
+  ]))
+  expect night.outcomes[1].journal.waits == [spell(3, 20, 130)]
+  expect night.outcomes[2].journal.waits == [spell(2, 20, 130)]
+  expect night.endings() == [(:completed, 130), (:completed, 160), (:completed, 170)]
+}
+
+test "trains that meet head-on prevent the handback, and a crew behind them is abandoned" {
+  night = rehearse(plan_of([
+    train_via([(1, 0), (5, 0)], 0),
+    train_via([(5, 0), (1, 0)], 0),
+    crew_at(sections(4, 5), 25),
+    crew_at(sections(1, 1), 25),
+  ]))
+  expect night.endings()
+    == [(:stuck, 155), (:stuck, 155), (:abandoned(:deadlocked, 155), 155), (:completed, 155)]
+  expect night.outcomes[0].journal.waits == [spell(4, 30, none)]
+  expect night.outcomes[1].journal.waits == [spell(3, 20, none)]
+  expect night.handback is none
 }
