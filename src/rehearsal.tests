@@ -1,5 +1,7 @@
 import ./builders { crew_at, plan_of, sections, train_via }
+import ./model { model_outcomes }
 import ./outcome { Ending, Spell }
+import ./samples { Sample, sample_plan }
 
 fn Night.endings(self) -> List<(Ending, Int)> {
   @outcomes.map(outcome => (outcome.ending, Int(outcome.ended_at)))
@@ -80,4 +82,17 @@ test "trains that meet head-on prevent the handback, and a crew behind them is a
   expect night.outcomes[0].journal.waits == [spell(4, 30, none)]
   expect night.outcomes[1].journal.waits == [spell(3, 20, none)]
   expect night.handback is none
+}
+
+test "in any order of the tasks, a night goes as the plain model says" (sample: Sample) {
+  generated = sample_plan(sample)
+  expected = model_outcomes(generated)
+  night = simulate(only: [], () => rehearse(generated))
+  expect night.outcomes == expected
+
+  if expected.any(outcome => outcome.ending is :stuck) {
+    expect night.handback is none
+  } else {
+    expect night.handback?.at == (expected.map(outcome => Int(outcome.ended_at)).max() else 0)
+  }
 }

@@ -1,0 +1,141 @@
+// A slow, plain rehearsal to compare the real one with. It has no tasks, and visits every second.
+import ./outcome { Ending, Journal, Outcome, Spell }
+import ./plan { Crew, Mover, Plan, Train }
+import ./run { Run }
+
+// A run that a mover needs, and how long it stays there. A crew has one leg, and a train has one
+// for each section that it enters.
+data Leg { run: Run, stay: Int }
+
+// `ready_at` is when the mover wants its next leg, or has ended its last.
+data Actor {
+  legs: List<Leg>,
+  legs_begun: Int = 0,
+  ready_at: Int,
+  held: Run? = none,
+  ending: Ending = :completed,
+  ended_at: Int? = none,
+  journal: Journal = Journal {},
+}
+
+fn legs_of(train: Train, plan: Plan) -> List<Leg> {
+  var legs = List<Leg>(), at: Int = train.route[0].section
+  for index, stop in train.route {
+    if index == 0 { legs.push(leg_through(at, train, plan)) }
+    while at != stop.section {
+      at += (stop.section - at).sign()
+      legs.push(leg_through(at, train, plan))
+    }
+
+    legs[legs.size - 1].stay += stop.unloading
+  }
+
+  legs
+}
+
+fn leg_through(section: Int, train: Train, plan: Plan) -> Leg {
+  millimetres = plan.lengths[section - plan.limits.first] * 1000
+  var stay = 0
+  while stay * train.speed / 3600 < millimetres { stay += 1 }
+  Leg { run: Run { first: section, last: section }, stay }
+}
+
+fn actor_for(mover: Mover, plan: Plan) -> Actor {
+  legs: List<Leg> = match mover.job {
+    :crew(crew) => [Leg { run: crew.site, stay: crew.setup + crew.work + crew.clearing }]
+    :train(train) => legs_of(train, plan)
+  }
+
+  Actor { legs, ready_at: mover.start }
+}
+
+fn cutoff_of(mover: Mover) -> Int? {
+  if mover.job is :crew(crew) and crew.abandon_at is some(time) { time } else { none }
+}
+
+// The run that the actor is asking for at this time.
+fn Actor.wanted(self, now: Int) -> Run? {
+  if @ended_at is none and @ready_at <= now { @legs.get(@legs_begun)?.run } else { none }
+}
+
+fn Actor.note_wait(edit self, until: Int?) {
+  if until == @ready_at { return }
+  run = @legs[@legs_begun].run
+  @journal.waits.push(Spell { run, from: @ready_at, until: until.map(time => time) })
+}
+
+fn Actor.let_go(edit self, now: Int) {
+  if @held.take() is not none { @journal.holds[@journal.holds.size - 1].until = now }
+}
+
+fn Actor.begin_leg(edit self, mover: Mover, now: Int) {
+  leg = @legs[@legs_begun]
+  @note_wait(now)
+  @let_go(now)
+  @held = leg.run
+  @journal.holds.push(Spell { run: leg.run, from: now, until: none })
+  @legs_begun += 1
+  @ready_at = now + leg.stay
+
+  :crew(crew) = mover.job else return
+  if crew.abandon_at is some(cutoff) and cutoff < now + crew.setup + crew.work {
+    @ending = :abandoned(if cutoff < now + crew.setup { :setup } else { :work }, cutoff)
+    @ready_at = cutoff + crew.clearing
+  }
+}
+
+fn Actor.leave_if_due(edit self, mover: Mover, now: Int) {
+  if @ended_at is none and @legs_begun == @legs.size and @ready_at == now {
+    @let_go(now)
+    @ended_at = now
+  } else if @wanted(now) is not none and cutoff_of(mover) == now {
+    @note_wait(now)
+    @ending = :abandoned(:waiting, now)
+    @ended_at = now
+  }
+}
+
+fn can_go(actor: Actor, actors: [Actor], now: Int) -> Bool {
+  run = actor.wanted(now) else return false
+  actors.all(
+    other => other.held is not some(held) or held.last < run.first or run.last < held.first
+  )
+}
+
+pub fn model_outcomes(plan: Plan) -> List<Outcome> {
+  var actors = plan.movers.map(mover => actor_for(mover, plan)), now = 0
+  loop {
+    for id, mover in plan.movers { actors[id].leave_if_due(mover, now) }
+
+    first_to_go = actors.find_min_by(actor => (not can_go(actor, actors, now), actor.ready_at))
+    if first_to_go is some(id) and can_go(actors[id], actors, now) {
+      actors[id].begin_leg(plan.movers[id], now)
+      continue
+    }
+
+    var has_more = false
+    for id, actor in actors {
+      if actor.ended_at is not none { continue }
+      if actor.ready_at > now or cutoff_of(plan.movers[id]) is not none { has_more = true }
+    }
+
+    if not has_more { break }
+    now += 1
+  }
+
+  for id, edit actor in actors {
+    if actor.ended_at is not none { continue }
+    actor.note_wait(none)
+    actor.ending = if plan.movers[id].job is :crew(_) {
+      :abandoned(:deadlocked, now)
+    } else {
+      :stuck
+    }
+  }
+
+  actors.map(actor => Outcome {
+    ending: actor.ending,
+    ended_at: actor.ended_at else now,
+    journal: actor.journal,
+  })
+}
