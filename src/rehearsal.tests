@@ -1,6 +1,9 @@
 import ./builders { crew_at, plan_of, sections, train_via }
+import ./inspector { Account, Inspector }
 import ./model { model_outcomes }
 import ./outcome { Ending, Spell }
+import ./plan { Mover }
+import ./run { Run }
 import ./samples { Sample, sample_plan }
 
 fn Night.endings(self) -> List<(Ending, Int)> {
@@ -94,5 +97,51 @@ test "in any order of the tasks, a night goes as the plain model says" (sample: 
     expect night.handback is none
   } else {
     expect night.handback?.at == (expected.map(outcome => Int(outcome.ended_at)).max() else 0)
+  }
+}
+
+fn no_section_is_shared(accounts: [Account]) -> Bool {
+  held = accounts.flat_map(account => account.sections)
+  Set.of(held).size == held.size
+}
+
+// A train that let go of one section before it had the next would count as entering twice.
+fn holds_what_it_should(mover: Mover, account: Account, limits: Run) -> Bool {
+  if account.entries > 1 or not account.sections.all(section => limits.has(section)) {
+    return false
+  }
+
+  match mover.job {
+    :train(_) => account.sections.size <= 1
+    :crew(details) => account.sections.is_empty()
+      or (account.sections.size == details.site.count() and account.opens > account.closes)
+  }
+}
+
+fn is_safe(night_plan: Plan, accounts: [Account], can_hand_back: Bool) -> Bool {
+  for id, mover in night_plan.movers {
+    account = accounts[id]
+    if not holds_what_it_should(mover, account, night_plan.limits) { return false }
+
+    is_clear = account.sections.is_empty() and (mover.job is :train(_) or account.closes == 1)
+    if can_hand_back and not is_clear { return false }
+  }
+
+  no_section_is_shared(accounts)
+}
+
+test "the safety rules hold at every step, in any order of the tasks" (sample: Sample) {
+  generated = sample_plan(sample)
+  accounts = generated.movers.map(_ => Account {})
+  with Line = Inspector { possession: take_possession(generated), accounts } {
+    _ = always(
+      () => is_safe(generated, Line.accounts, Line.hand_back(0) is not none),
+      () => simulate(only: [], () => run_night(generated)),
+    )
+
+    for id, mover in generated.movers {
+      times = if mover.job is :crew(_) { 1 } else { 0 }
+      expect Line.accounts[id].opens == times and Line.accounts[id].closes == times
+    }
   }
 }
