@@ -1,0 +1,73 @@
+// Explains a wait by the holds that were in its way.
+import ./outcome { Outcome, Spell }
+import ./possession { MoverId }
+import ./run { Run }
+import ./schedule { Seconds }
+
+// A mover's hold, or as the cause of a delay, the part of it that was in the way.
+pub data Hold { holder: MoverId, spell: Spell }
+
+// Each section's holds, in order of time.
+pub type History { by_section: Map<Int, List<Hold>> }
+
+pub fn History.new(outcomes: [Outcome]) -> History {
+  var by_section = Map<Int, List<Hold>>()
+  for holder, outcome in outcomes {
+    for spell in outcome.journal.holds {
+      // A crew with nothing to do holds its site for no time, which delays nobody.
+      if spell.until == spell.from { continue }
+      for section in spell.run.first..=spell.run.last {
+        by_section.get_or_insert(section, []).push(Hold { holder, spell })
+      }
+    }
+  }
+
+  for _, edit holds in by_section { holds.sort_by_int(hold => hold.spell.from) }
+  History { by_section }
+}
+
+// Returns who held any of the sections during the wait, in order of time and then of section.
+pub fn History.causes(self, wait: Spell) -> List<Hold> {
+  var causes = List<Hold>()
+  for section in wait.run.first..=wait.run.last {
+    holds = @by_section.get(section) else continue
+    first = holds.partition_point(hold => ends_by(hold.spell, wait.from))
+    for hold in holds[first..] {
+      spell = overlap(wait, hold.spell) else break
+
+      // A site is listed under each of its sections, but is named only once.
+      if spell.run.first == section { causes.push(Hold { holder: hold.holder, spell }) }
+    }
+  }
+
+  causes.sort_by_int(cause => cause.spell.from)
+  causes
+}
+
+fn ends_by(spell: Spell, time: Seconds) -> Bool { spell.until is some(until) and until <= time }
+
+spec fn includes(spell: Spell, section: Int, time: Int) -> Bool {
+  spell.run.first <= section <= spell.run.last
+    and spell.from <= time
+    and (spell.until is not some(until) or time < until)
+}
+
+// Returns the sections and times that are in both spells.
+fn overlap(a: Spell, b: Spell) -> Spell? {
+  claim every section: Int {
+    every time: Int {
+      (includes(a, section, time) and includes(b, section, time))
+        == (result is some(both) and includes(both, section, time))
+    }
+  }
+
+  claim if result is some(both) { includes(both, both.run.first, both.from) }
+
+  first = max(a.run.first, b.run.first)
+  last = min(a.run.last, b.run.last)
+  from = max(a.from, b.from)
+  if first > last or ends_by(a, from) or ends_by(b, from) { return none }
+
+  until = if a.until is some(end) and ends_by(b, end) { b.until } else { a.until else b.until }
+  Spell { run: Run { first, last }, from, until }
+}

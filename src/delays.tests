@@ -1,0 +1,56 @@
+import ./builders { crew_at, plan_of, sections, train_via }
+import ./rehearsal { rehearse }
+import ./samples { Sample, sample_plan }
+
+test "a crew's wait names each mover that held a part of its site" {
+  night = rehearse(plan_of([
+    crew_at(sections(4, 5), 0),
+    train_via([(1, 0), (2, 15), (1, 0)], 0),
+    crew_at(sections(2, 5), 15),
+  ]))
+  expect History.new(night.outcomes).causes(night.outcomes[2].journal.waits[0]) == [
+    Hold { holder: 1, spell: Spell { run: sections(2, 2), from: 15, until: 35 } },
+    Hold { holder: 0, spell: Spell { run: sections(4, 5), from: 15, until: 130 } },
+  ]
+}
+
+// Lists each section and second of a spell. An endless one is followed as far as `horizon`.
+fn Spell.cells(self, horizon: Int) -> List<(Int, Int)> {
+  var cells = List<(Int, Int)>()
+  for section in @run.first..=@run.last {
+    for time in @from..(@until else horizon) { cells.push((section, time)) }
+  }
+
+  cells
+}
+
+test "every second of a wait is put down to exactly those who were in the way" (sample: Sample) {
+  outcomes = rehearse(sample_plan(sample)).outcomes
+  history = History.new(outcomes)
+  horizon = (outcomes.map(outcome => Int(outcome.ended_at)).max() else 0) + 2
+
+  var holders = Map<(Int, Int), Int>()
+  for id, outcome in outcomes {
+    for cell in outcome.journal.holds.flat_map(hold => hold.cells(horizon)) {
+      expect not holders.has(cell)
+      holders[cell] = id
+    }
+  }
+
+  for id, outcome in outcomes {
+    for wait in outcome.journal.waits {
+      causes = history.causes(wait)
+      expect causes.map(cause => cause.spell.from).is_sorted()
+      expect causes.all(cause => cause.holder != id)
+
+      blamed =
+        causes.flat_map(cause => cause.spell.cells(horizon).map(cell => (cell, Int(cause.holder))))
+      in_the_way = wait.cells(horizon).filter(cell => holders.has(cell))
+      expect blamed.sorted() == in_the_way.map(cell => (cell, holders[cell]))
+
+      for time in wait.from..(wait.until else horizon) {
+        expect in_the_way.any(cell => cell.1 == time)
+      }
+    }
+  }
+}
