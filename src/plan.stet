@@ -2,6 +2,9 @@
 import ./run { Run, Section }
 import ./schedule { Seconds }
 
+// In seconds after midnight.
+pub type TimeOfDay = Int where 0 <= it < 86_400
+
 pub type Metres = Int where 1 <= it <= 4_294_967_295
 
 // In millimetres an hour, which is exact for both miles and kilometres.
