@@ -1,0 +1,76 @@
+// The lines of a plan file. Each has a kind, usually a name, and fields, as in
+// `section 3 length=600m`.
+
+// `line` is none for something that's missing from the plan as a whole.
+pub data PlanError { line: Int?, message: Text }
+
+pub table Kind | is_named: Bool | keys: Str {
+  possession   | false          | "from due limits"
+  section      | true           | "length"
+  crew         | true           | "site setup work clear start abandon"
+  train        | true           | "route speed start"
+}
+
+pub data Statement { line: Int, kind: Kind, name: Text, fields: Map<Text, Text> }
+
+// Skips blank lines, and comments, which run from a # to the end of the line.
+pub fn parse_statements(input: [u8]) -> List<Statement> {
+  var statements = List<Statement>(), line = 0
+  for bytes in (input.strip_prefix("\u{feff}") else input).split('\n') {
+    line += 1
+    (content, _) = bytes.cut('#')
+    text = content.utf8() else fail PlanError { line, message: "the line isn't UTF-8" }
+    words = text.words().list()
+    if not words.is_empty() { statements.push(parse_statement(line, words)) }
+  }
+
+  statements
+}
+
+fn parse_statement(line: Int, words: [Str]) -> Statement {
+  kind = Kind.from_name(words[0]) else {
+    message = "expected possession, section, crew or train, but found \"{words[0]}\""
+    fail PlanError { line, message }
+  }
+
+  var statement = Statement { line, kind, name: "", fields: Map() }
+  if kind.is_named {
+    if words.size < 2 or words[1].has('=') {
+      fail statement.error(
+        "a {kind.name} needs a {if kind is :section { "number" } else { "name" }}"
+      )
+    }
+
+    // Names go into the report as they are.
+    if words[1].char_list().any(char => char.is_unsafe_to_print()) {
+      fail statement.error("the name has a character that can't be printed")
+    }
+
+    statement.name = words[1]
+  }
+
+  for word in words[(if kind.is_named { 2 } else { 1 })..] { statement.add_field(word) }
+  statement
+}
+
+fn Statement.add_field(edit self, word: Str) {
+  (key, some(value)) = word.cut('=') else fail @error("expected key=value, but found \"{word}\"")
+  if not @kind.keys.words().has(key) {
+    fail @error("a {@kind.name} has no field \"{key}\" (it has {@kind.keys.replace(" ", ", ")})")
+  }
+
+  if @fields.has(key) { fail @error("{key} is given twice") }
+  @fields[key] = value
+}
+
+pub fn Statement.error(self, message: Str) -> PlanError { PlanError { line: @line, message } }
+
+// `expected` describes what `parse` accepts, for the message if it returns none.
+pub fn Statement.optional<T: Owned>(self, key: Str, expected: Str, parse: fn(Str) -> T?) -> T? {
+  text = try @fields.get(key)
+  some(parse(text) else fail @error("{key}={text}: expected {expected}"))
+}
+
+pub fn Statement.required<T: Owned>(self, key: Str, expected: Str, parse: fn(Str) -> T?) -> T {
+  @optional(key, expected, parse) else fail @error("{key} is missing: expected {expected}")
+}

@@ -1,0 +1,38 @@
+test "comments, blank lines, CR LF and a byte-order mark are skipped" {
+  input = "\u{feff}# Tonight\r\n\r\n  crew\tRéné  site=3 # relaying\r\npossession"
+  expect parse_statements(input) == [
+    Statement { line: 3, kind: :crew, name: "Réné", fields: Map.of_pairs([("site", "3")]) },
+    Statement { line: 4, kind: :possession, name: "", fields: Map() },
+  ]
+}
+
+fn refusal(input: [u8]) -> Text {
+  _ = parse_statements(input) catch e { return "{e.line else 0}: {e.message}" }
+  "accepted"
+}
+
+test refusal {
+  "\ngang A"             => "2: expected possession, section, crew or train, but found \"gang\""
+  "crew"                 => "1: a crew needs a name"
+  "section length=5m"    => "1: a section needs a number"
+  "crew A\u{1b}[2J"      => "1: the name has a character that can't be printed"
+  "crew North End"       => "1: expected key=value, but found \"End\""
+  "train T site=1"       => "1: a train has no field \"site\" (it has route, speed, start)"
+  "crew A site=1 site=2" => "1: site is given twice"
+  [0xff]                 => "1: the line isn't UTF-8"
+}
+
+test "a field may be missing only if it's optional, and is never allowed to be malformed" {
+  statement = parse_statements("crew A site=3 work=x")[0]
+  expect statement.required("site", "a number", text => text.to_int()) == 3
+  expect statement.optional("setup", "a number", text => text.to_int()) is none
+  expect statement.required("setup", "a number", text => text.to_int()) fails PlanError {
+    line: 1,
+    message: "setup is missing: expected a number",
+  }
+
+  expect statement.optional("work", "a number", text => text.to_int()) fails PlanError {
+    line: 1,
+    message: "work=x: expected a number",
+  }
+}
