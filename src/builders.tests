@@ -1,5 +1,5 @@
 // Short ways to write a plan in a test.
-import ./plan { Crew, Mover, Plan, Stop, Train }
+import ./plan { Crew, Mover, Plan, Stop, Train, Window }
 import ./run { Run }
 import ./schedule { Seconds }
 
@@ -17,7 +17,8 @@ pub fn train_via(stops: [(u8, u8)], start: Seconds) -> Mover {
   Mover { name: "T", start, job: :train(Train { speed: 36_000_000, route }) }
 }
 
-// A plan for sections 1 to 5, each of which takes a `train_via` 10s.
+// A plan for sections 1 to 5, each of which takes a `train_via` 10s. It's due back at 150s.
 pub fn plan_of(movers: [Mover]) -> Plan {
-  Plan { limits: sections(1, 5), lengths: List.filled(5, 100), movers }
+  window = Window { from: 0, due: 150 }
+  Plan { window, limits: sections(1, 5), lengths: List.filled(5, 100), movers }
 }

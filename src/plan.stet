@@ -10,6 +10,9 @@ pub type Metres = Int where 1 <= it <= 4_294_967_295
 // In millimetres an hour, which is exact for both miles and kilometres.
 pub type Speed = Int where 1 <= it
 
+// When the possession starts, and the latest time at which it may be handed back.
+pub data Window { from: TimeOfDay, due: Seconds }
+
 pub data Crew {
   site: Run,
   setup: Seconds,
@@ -29,7 +32,7 @@ pub type Job = crew(Crew) | train(Train)
 pub data Mover { name: Text, start: Seconds, job: Job }
 
 // `lengths` has the length of each section, starting at the first limit.
-pub data Plan { limits: Run, lengths: List<Metres>, movers: List<Mover> }
+pub data Plan { window: Window, limits: Run, lengths: List<Metres>, movers: List<Mover> }
   where lengths.size == limits.last - limits.first + 1
 
 pub fn Plan.length_of(self, section: Section) -> Metres { @lengths[section - @limits.first] }

@@ -1,5 +1,5 @@
 // Generated plans, small and crowded so that movers often meet, and often at the same second.
-import ./plan { Crew, Mover, Plan, Stop, Train }
+import ./plan { Crew, Mover, Plan, Stop, Train, Window }
 import ./run { Run }
 
 pub type Place = Int where 3 <= it <= 7
@@ -36,7 +36,8 @@ pub fn sample_plan(sample: Sample) -> Plan {
     })
   }
 
-  Plan { limits: Run { first: 3, last: 7 }, lengths: [10, 25, 10, 40, 5], movers }
+  window = Window { from: 0, due: 20 }
+  Plan { window, limits: Run { first: 3, last: 7 }, lengths: [10, 25, 10, 40, 5], movers }
 }
 
 fn limit(is_low: Bool) -> Stop {

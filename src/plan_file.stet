@@ -1,0 +1,120 @@
+// Reads a plan file, and refuses a plan that can't be rehearsed. README.md describes the format.
+import ./notation { parse_duration, parse_run, parse_time_of_day, show_run, show_time, time_since }
+import ./plan { Crew, Metres, Mover, Plan, Train, Window }
+import ./run { Run }
+import ./schedule { Seconds }
+import ./statement { PlanError, Statement, parse_statements }
+
+const a_time = "a time such as 23:30"
+const a_duration = "a duration such as 45s, 20min or 1h30min"
+const a_run = "a section, or a run from lowest to highest such as 3-5"
+
+pub fn parse_plan(input: [u8]) -> Plan {
+  statements = parse_statements(input)
+  header = only_possession(statements)
+  window = read_window(header)
+  limits = header.required("limits", a_run, parse_run)
+  lengths = read_lengths(statements, header, limits)
+
+  var movers = List<Mover>(), names = Set<Text>()
+  for line in statements {
+    mover = match line.kind {
+      :crew => read_crew(line, window, limits)
+      :train => read_train(line, window, limits)
+      :possession | :section => continue
+    }
+
+    if not names.add(line.name) { fail line.error("the name {line.name} is already in use") }
+    movers.push(mover)
+  }
+
+  Plan { window, limits, lengths, movers }
+}
+
+fn only_possession(statements: [Statement]) -> Statement {
+  headers = statements.filter(line => line.kind is :possession)
+  if headers.get(1) is some(second) { fail second.error("a plan has only one possession") }
+  headers.first() else fail PlanError { line: none, message: "the plan has no possession line" }
+}
+
+fn read_window(header: Statement) -> Window {
+  from = header.required("from", a_time, parse_time_of_day)
+  due = time_since(from, header.required("due", a_time, parse_time_of_day))
+  if due == 0 { fail header.error("from and due are the same time") }
+  Window { from, due }
+}
+
+// The track may go on past the limits, so that one list of sections serves for many nights.
+fn read_lengths(statements: [Statement], header: Statement, limits: Run) -> List<Metres> {
+  var track = Map<Int, Metres>()
+  for line in statements {
+    if line.kind is not :section { continue }
+    number = notation.parse_number(line.name)
+      else fail line.error("expected a section number, but found \"{line.name}\"")
+    if track.has(number) { fail line.error("section {number} is given twice") }
+    track[number] = line.required("length", "a length such as 600m", notation.parse_length)
+  }
+
+  var lengths = List<Metres>()
+  for number in limits.first..=limits.last {
+    length = track.get(number)
+      else fail header.error("section {number} is inside the limits, but has no section line")
+    lengths.push(length)
+  }
+
+  lengths
+}
+
+fn read_crew(line: Statement, window: Window, limits: Run) -> Mover {
+  site = line.required("site", a_run, parse_run)
+  check_inside(line, site, limits)
+
+  start = read_time(line, "start", window) else 0
+  abandon_at = read_time(line, "abandon", window)
+  if abandon_at is some(cutoff) and cutoff <= start {
+    fail line.error("abandon has to be after the crew's start")
+  }
+
+  crew = Crew {
+    site,
+    setup: line.required("setup", a_duration, parse_duration),
+    work: line.required("work", a_duration, parse_duration),
+    clearing: line.required("clear", a_duration, parse_duration),
+    abandon_at,
+  }
+
+  Mover { name: line.name, start, job: :crew(crew) }
+}
+
+fn read_train(line: Statement, window: Window, limits: Run) -> Mover {
+  route = line.required("route", "a route such as 1,6(40min),1", notation.parse_route)
+  for stop in route { check_inside(line, Run.single(stop.section), limits) }
+
+  // A train that vanished from the middle of the possession would allow a false handback.
+  for end in [route[0].section, route[route.size - 1].section] {
+    if end != limits.first and end != limits.last {
+      fail line.error("a route has to begin and end at a limit, and section {end} isn't one")
+    }
+  }
+
+  speed = line.required("speed", "a speed such as 15km/h or 10mph", notation.parse_speed)
+  start = read_time(line, "start", window) else 0
+  Mover { name: line.name, start, job: :train(Train { speed, route }) }
+}
+
+fn check_inside(line: Statement, run: Run, limits: Run) {
+  if not limits.covers(run) {
+    fail line.error("the limits are {show_run(limits)}, which don't cover {show_run(run)}")
+  }
+}
+
+// A time has no date, so one that's just before the possession would otherwise mean the next night.
+fn read_time(line: Statement, key: Str, window: Window) -> Seconds? {
+  time = time_since(window.from, try line.optional(key, a_time, parse_time_of_day))
+  if time > window.due {
+    span = "{show_time(window.from, 0)} to {show_time(window.from, window.due)}"
+    fail line.error("{key} is outside the possession, which runs from {span}")
+  }
+
+  time
+}
