@@ -1,0 +1,125 @@
+// The report for the planner: the handback, the overruns, and then each mover's night.
+import ./delays { History }
+import ./notation { show_duration, show_run, show_time }
+import ./outcome { Outcome, Spell, Stage }
+import ./plan { Mover, Plan, Window }
+import ./rehearsal { Night }
+import ./schedule { Seconds }
+
+pub fn report(plan: Plan, night: Night) -> Text {
+  history = History.new(night.outcomes)
+  var overruns = "", abandoned = "", sites = "", trains = ""
+  for id, mover in plan.movers {
+    outcome = night.outcomes[id]
+    if describe_overrun(plan.window, mover, outcome) is some(line) { overruns.add("  {line}\n") }
+    if outcome.ending is :abandoned(stage, at) {
+      abandoned.add("  {title(mover)}: at {clock(plan.window, at)}, {describe_stage(stage)}\n")
+    }
+
+    edit details = if mover.job is :crew(_) { sites } else { trains }
+    details.add("  {describe_night(plan.window, mover, outcome)}\n")
+    for wait in outcome.journal.waits { details.add(explain_wait(plan, history, wait)) }
+  }
+
+  var text = "{headline(plan.window, night)}\n"
+  for (heading, lines) in [
+    ("Overruns", overruns),
+    ("Abandoned", abandoned),
+    ("Sites", sites),
+    ("Trains", trains),
+  ] {
+    if not lines.is_empty() { text.add("\n{heading}\n{lines}") }
+  }
+
+  text
+}
+
+pub fn is_on_time(window: Window, night: Night) -> Bool {
+  night.handback is some(handback) and lateness(window, handback.at) is none
+}
+
+fn lateness(window: Window, time: Seconds) -> Seconds? {
+  if time > window.due { time - window.due } else { none }
+}
+
+fn clock(window: Window, time: Seconds) -> Text { show_time(window.from, time) }
+
+fn title(mover: Mover) -> Text {
+  match mover.job {
+    :crew(_) => "crew {mover.name}"
+    :train(_) => "train {mover.name}"
+  }
+}
+
+fn headline(window: Window, night: Night) -> Text {
+  due = "(due by {clock(window, window.due)})"
+  handback = night.handback else return "No handback: trains are deadlocked {due}"
+  margin = match lateness(window, handback.at) {
+    some(late) => "{show_duration(late)} late"
+    none => "with {show_duration(window.due - handback.at)} to spare"
+  }
+
+  "Handback at {clock(window, handback.at)}, {margin} {due}"
+}
+
+fn describe_overrun(window: Window, mover: Mover, outcome: Outcome) -> Text? {
+  if outcome.ending is :stuck { return "{title(mover)}: {describe_stuck(outcome)}" }
+  late = try lateness(window, outcome.ended_at)
+  event = match mover.job {
+    :crew(crew) => "site on {show_run(crew.site)} closes"
+    :train(_) => "leaves"
+  }
+
+  "{title(mover)}: {event} at {clock(window, outcome.ended_at)}, {show_duration(late)} late"
+}
+
+fn describe_stuck(outcome: Outcome) -> Text {
+  hold = outcome.journal.holds.last() else return "never enters"
+  "never leaves {show_run(hold.run)}"
+}
+
+table describe_stage(stage: Stage) -> Str {
+  :waiting    => "while waiting for its site"
+  :deadlocked => "as a deadlocked train is on its site"
+  :setup      => "while setting up"
+  :work       => "with its work unfinished"
+}
+
+fn describe_night(window: Window, mover: Mover, outcome: Outcome) -> Text {
+  var events = List<Text>()
+  entered_at = outcome.journal.holds.first().map(hold => clock(window, hold.from))
+  ended_at = clock(window, outcome.ended_at)
+  match mover.job {
+    :crew(crew) => {
+      events.push("{show_run(crew.site)}, opens at {clock(window, mover.start)}")
+      if entered_at is some(time) { events.push("on track at {time}") }
+      events.push("closes at {ended_at}")
+    }
+    :train(_) => {
+      if entered_at is some(time) { events.push("enters at {time}") }
+      events.push(
+        if outcome.ending is :stuck { describe_stuck(outcome) } else { "leaves at {ended_at}" }
+      )
+    }
+  }
+
+  "{title(mover)}: {events.join(", ")}"
+}
+
+fn explain_wait(plan: Plan, history: History, wait: Spell) -> Text {
+  length = if wait.until is some(until) { show_duration(until - wait.from) } else { "in vain" }
+  var text = "    waits {length} for {show_run(wait.run)}\n"
+  for cause in history.causes(wait) {
+    spell = cause.spell
+    from = clock(plan.window, spell.from)
+    span = if spell.until is some(until) {
+      "{from} to {clock(plan.window, until)}"
+    } else {
+      "{from} onward"
+    }
+
+    text.add("      {span}: {title(plan.movers[cause.holder])} holds {show_run(spell.run)}\n")
+  }
+
+  text
+}

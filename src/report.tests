@@ -1,0 +1,112 @@
+import ./plan_file { parse_plan }
+import ./rehearsal { rehearse }
+
+// At 6km/h, each section takes a minute.
+const track = """
+  possession from=23:30 due=01:00 limits=1-3
+  section 1 length=100m
+  section 2 length=100m
+  section 3 length=100m
+  """
+
+fn report_on(movers: Str) -> Text {
+  parsed = parse_plan("{track}\n{movers}")
+  report(parsed, rehearse(parsed))
+}
+
+test "a late night lists each overrun, and who caused each delay" {
+  expect report_on("""
+    train Ballast route=1,2(10min),1 speed=6km/h
+    crew Rerail site=1-2 start=23:35 setup=10min work=1h clear=10min
+    train Tamper route=3,1 speed=6km/h start=00:30
+    """)
+    == """
+      Handback at 01:05:00, 5min late (due by 01:00:00)
+
+      Overruns
+        crew Rerail: site on sections 1-2 closes at 01:03:00, 3min late
+        train Tamper: leaves at 01:05:00, 5min late
+
+      Sites
+        crew Rerail: sections 1-2, opens at 23:35:00, on track at 23:43:00, closes at 01:03:00
+          waits 8min for sections 1-2
+            23:35:00 to 23:42:00: train Ballast holds section 2
+            23:42:00 to 23:43:00: train Ballast holds section 1
+
+      Trains
+        train Ballast: enters at 23:30:00, leaves at 23:43:00
+        train Tamper: enters at 00:30:00, leaves at 01:05:00
+          waits 32min for section 2
+            00:31:00 to 01:03:00: crew Rerail holds section 2
+
+      """
+}
+
+test "a site that closes on the deadline is on time, and one a second later isn't" {
+  crew = "crew A site=1 setup=0s work=90min"
+  expect report_on("{crew} clear=0s")
+    .starts_with("Handback at 01:00:00, with 0s to spare (due by 01:00:00)\n\nSites\n")
+  expect report_on("{crew} clear=1s")
+    .starts_with("Handback at 01:00:01, 1s late (due by 01:00:00)\n\nOverruns\n")
+}
+
+test "abandoned crews are listed with how far they had got" {
+  expect report_on("""
+    crew A site=1 setup=10min work=2h clear=5min abandon=00:30
+    crew B site=1 setup=10min work=2h clear=5min abandon=00:00
+    crew C site=2 setup=10min work=2h clear=5min abandon=23:35
+    """)
+    == """
+      Handback at 00:35:00, with 25min to spare (due by 01:00:00)
+
+      Abandoned
+        crew A: at 00:30:00, with its work unfinished
+        crew B: at 00:00:00, while waiting for its site
+        crew C: at 23:35:00, while setting up
+
+      Sites
+        crew A: section 1, opens at 23:30:00, on track at 23:30:00, closes at 00:35:00
+        crew B: section 1, opens at 23:30:00, closes at 00:00:00
+          waits 30min for section 1
+            23:30:00 to 00:00:00: crew A holds section 1
+        crew C: section 2, opens at 23:30:00, on track at 23:30:00, closes at 23:40:00
+
+      """
+}
+
+test "a deadlock names who blocks whom, and gives no handback" {
+  expect report_on("""
+    train Up route=1,3 speed=6km/h
+    train Down route=3,1 speed=6km/h
+    train Late route=3 speed=6km/h start=23:40
+    crew A site=1-2 start=23:45 setup=1min work=1min clear=1min
+    """)
+    == """
+      No handback: trains are deadlocked (due by 01:00:00)
+
+      Overruns
+        train Up: never leaves section 2
+        train Down: never leaves section 3
+        train Late: never enters
+
+      Abandoned
+        crew A: at 23:45:00, as a deadlocked train is on its site
+
+      Sites
+        crew A: sections 1-2, opens at 23:45:00, closes at 23:45:00
+          waits in vain for sections 1-2
+            23:45:00 onward: train Up holds section 2
+
+      Trains
+        train Up: enters at 23:30:00, never leaves section 2
+          waits in vain for section 3
+            23:32:00 onward: train Down holds section 3
+        train Down: enters at 23:30:00, never leaves section 3
+          waits in vain for section 2
+            23:31:00 onward: train Up holds section 2
+        train Late: never enters
+          waits in vain for section 3
+            23:40:00 onward: train Down holds section 3
+
+      """
+}
