@@ -32,3 +32,11 @@ expect_text err 'no such file or folder'
 
 expect_exit 0 "$PROGRAM" --help
 expect_text out usage
+
+expect_exit 2 "$PROGRAM" --no-such-option
+
+# A report that's lost mustn't look like a verdict on the plan.
+if [ -w /dev/full ]; then
+  expect_exit 3 sh -c '"$PROGRAM" later.plan > /dev/full'
+  expect_text err 'the report is incomplete'
+fi
