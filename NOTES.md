@@ -15,3 +15,17 @@
 5. Handback is declared only when every site is closed and no train remains inside the possession.
 6. Every second of a delay is put down to a mover that really held a section that was being waited for.
 7. The same plan always gets the same prediction, in whatever order the tasks happen to run.
+
+## Other rules
+- Of the movers whose sections are free, the one that has waited longest goes first, and on a tie, the one that's earlier in the plan.
+- A waiting crew holds none of its site, so later movers may take parts of it and keep the crew waiting.
+- A section that's released can be taken in the same second.
+- A train runs each section that it enters at full speed, rounded up to a whole second, and unloads after that. Stopping and turning cost nothing, so a section where it turns is run once.
+- A waiting train keeps its section. One that's waiting to enter holds nothing.
+- Crews and trains don't depend on each other, except for track. A train can't enter a site that's held, even to unload there.
+- Work that ends exactly at the `abandon` time is finished. A site that comes free exactly then isn't taken.
+- A crew that's abandoned on its site takes its full clearing time. Abandoning a crew doesn't change the exit code.
+- A crew that's behind a deadlock is abandoned at its `abandon` time, or if it has none, once nothing else is left to happen.
+- The handback is at the moment when the last site closes or the last train leaves. A site or a train overruns if it does that after `due`, or never.
+- `start` and `abandon` have to lie between `from` and `due`, and `abandon` has to be after `start`. A possession is shorter than 24 hours, and a predicted time that's 24 hours or more after `from` is marked, as in `01:00:00+1d`.
+- Sections outside the limits may be listed, but a site or a route that uses one is refused. Only a plan's first mistake is reported.
