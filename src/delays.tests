@@ -1,6 +1,6 @@
 import ./builders { crew_at, plan_of, sections, train_via }
 import ./rehearsal { rehearse }
-import ./samples { Sample, sample_plan }
+import ./samples { Sample, busy_plan, sample_plan }
 
 test "a crew's wait names each mover that held a part of its site" {
   night = rehearse(plan_of([
@@ -25,7 +25,14 @@ fn Spell.cells(self, horizon: Int) -> List<(Int, Int)> {
 }
 
 test "every second of a wait is put down to exactly those who were in the way" (sample: Sample) {
-  outcomes = rehearse(sample_plan(sample)).outcomes
+  expect_waits_explained(rehearse(sample_plan(sample)).outcomes)
+}
+
+test "every second of a busy night's waits is put down to those in the way" (seed: u32) {
+  expect_waits_explained(rehearse(busy_plan(seed)).outcomes)
+}
+
+fn expect_waits_explained(outcomes: [Outcome]) {
   history = History.new(outcomes)
   horizon = (outcomes.map(outcome => Int(outcome.ended_at)).max() else 0) + 2
 

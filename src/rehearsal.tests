@@ -4,7 +4,7 @@ import ./model { model_outcomes }
 import ./outcome { Ending, Spell }
 import ./plan { Mover }
 import ./run { Run }
-import ./samples { Sample, sample_plan }
+import ./samples { Sample, busy_plan, sample_plan }
 
 fn Night.endings(self) -> List<(Ending, Int)> {
   @outcomes.map(outcome => (outcome.ending, Int(outcome.ended_at)))
@@ -88,7 +88,14 @@ test "trains that meet head-on prevent the handback, and a crew behind them is a
 }
 
 test "in any order of the tasks, a night goes as the plain model says" (sample: Sample) {
-  generated = sample_plan(sample)
+  expect_as_modelled(sample_plan(sample))
+}
+
+test "in any order of the tasks, a busy night goes as the plain model says" (seed: u32) {
+  expect_as_modelled(busy_plan(seed))
+}
+
+fn expect_as_modelled(generated: Plan) {
   expected = model_outcomes(generated)
   night = simulate(only: [], () => rehearse(generated))
   expect night.outcomes == expected
@@ -131,7 +138,14 @@ fn is_safe(night_plan: Plan, accounts: [Account], can_hand_back: Bool) -> Bool {
 }
 
 test "the safety rules hold at every step, in any order of the tasks" (sample: Sample) {
-  generated = sample_plan(sample)
+  expect_safe(sample_plan(sample))
+}
+
+test "the safety rules hold at every step of a busy night" (seed: u32) {
+  expect_safe(busy_plan(seed))
+}
+
+fn expect_safe(generated: Plan) {
   accounts = generated.movers.map(_ => Account {})
   with Line = Inspector { possession: take_possession(generated), accounts } {
     _ = always(
