@@ -1,5 +1,9 @@
 // These tests run the real main on a simulated machine.
 import server/scenarios { CommandResult, run_command, start_command }
+import ./model_report { model_report }
+import ./plan { Plan }
+import ./samples { Sample, busy_plan, sample_plan }
+import ./written { write_plan }
 
 const example_plan: [u8] = embed "../examples/relaying.plan"
 const example_report: [u8] = embed "../examples/relaying.report"
@@ -29,6 +33,22 @@ test "only a handback that's on time exits with 0" with scenarios {
     expect run_command("", input: "{up} start=01:00:01").exit_code == 1
     expect run_command("", input: "{up}\ntrain Down route=2,1 speed=6km/h").exit_code == 1
   })
+}
+
+fn expect_as_modelled(generated: Plan) {
+  expected = model_report(generated)
+  with_tool(() => {
+    expect run_command("", input: write_plan(generated))
+      == CommandResult { exit_code: expected.exit_code, stdout: expected.report }
+  })
+}
+
+test "a plan gets the model's report and exit code" (sample: Sample) with scenarios {
+  expect_as_modelled(sample_plan(sample))
+}
+
+test "a busy night gets the model's report and exit code" (seed: u32) with scenarios {
+  expect_as_modelled(busy_plan(seed))
 }
 
 fn refused(message: Str) -> CommandResult {

@@ -1,0 +1,129 @@
+// What the command should print for a plan. It's worked out from the plain model, and shares no
+// code with the real report.
+import ./model { model_outcomes }
+import ./outcome { Outcome, Spell }
+import ./plan { Mover, Plan }
+import ./run { Run }
+
+pub data Expected { exit_code: u8, report: Text }
+
+pub fn model_report(plan: Plan) -> Expected {
+  outcomes = model_outcomes(plan)
+  var overruns = "", abandoned = "", sites = "", trains = ""
+  for id, mover in plan.movers {
+    outcome = outcomes[id]
+    overruns += overrun_line(plan, mover, outcome)
+    abandoned += abandoned_line(plan, mover, outcome)
+
+    waits = outcome.journal.waits.map(wait => wait_lines(plan, outcomes, wait)).join("")
+    match mover.job {
+      :crew(crew) => sites += crew_line(plan, mover, crew.site, outcome) + waits
+      :train(_) => trains += train_line(plan, mover, outcome) + waits
+    }
+  }
+
+  report = headline(plan, outcomes)
+    + part("Overruns", overruns)
+    + part("Abandoned", abandoned)
+    + part("Sites", sites)
+    + part("Trains", trains)
+  Expected { exit_code: if overruns == "" { 0 } else { 1 }, report }
+}
+
+fn part(heading: Str, lines: Str) -> Text {
+  if lines == "" { "" } else { "\n{heading}\n{lines}" }
+}
+
+fn headline(plan: Plan, outcomes: [Outcome]) -> Text {
+  due = plan.window.due
+  if outcomes.any(outcome => outcome.ending is :stuck) {
+    return "No handback: trains are deadlocked (due by {clock(plan, due)})\n"
+  }
+
+  at = outcomes.map(outcome => Int(outcome.ended_at)).max() else 0
+  margin = if at <= due { "with {span(due - at)} to spare" } else { "{span(at - due)} late" }
+  "Handback at {clock(plan, at)}, {margin} (due by {clock(plan, due)})\n"
+}
+
+fn overrun_line(plan: Plan, mover: Mover, outcome: Outcome) -> Text {
+  if outcome.ending is :stuck { return "  train {mover.name}: {where_stuck(outcome)}\n" }
+  if outcome.ended_at <= plan.window.due { return "" }
+
+  when = "at {clock(plan, outcome.ended_at)}, {span(outcome.ended_at - plan.window.due)} late"
+  match mover.job {
+    :crew(crew) => "  crew {mover.name}: site on {place(crew.site)} closes {when}\n"
+    :train(_) => "  train {mover.name}: leaves {when}\n"
+  }
+}
+
+fn abandoned_line(plan: Plan, mover: Mover, outcome: Outcome) -> Text {
+  :abandoned(stage, at) = outcome.ending else return ""
+  why = match stage {
+    :waiting => "while waiting for its site"
+    :deadlocked => "as a deadlocked train is on its site"
+    :setup => "while setting up"
+    :work => "with its work unfinished"
+  }
+
+  "  crew {mover.name}: at {clock(plan, at)}, {why}\n"
+}
+
+fn crew_line(plan: Plan, mover: Mover, site: Run, outcome: Outcome) -> Text {
+  var line = "  crew {mover.name}: {place(site)}, opens at {clock(plan, mover.start)}"
+  for hold in outcome.journal.holds { line += ", on track at {clock(plan, hold.from)}" }
+  "{line}, closes at {clock(plan, outcome.ended_at)}\n"
+}
+
+fn train_line(plan: Plan, mover: Mover, outcome: Outcome) -> Text {
+  [first, ..] = outcome.journal.holds else return "  train {mover.name}: never enters\n"
+  end = if outcome.ending is :stuck {
+    where_stuck(outcome)
+  } else {
+    "leaves at {clock(plan, outcome.ended_at)}"
+  }
+
+  "  train {mover.name}: enters at {clock(plan, first.from)}, {end}\n"
+}
+
+fn where_stuck(outcome: Outcome) -> Text {
+  hold = outcome.journal.holds.first_where(hold => hold.until is none) else return "never enters"
+  "never leaves {place(hold.run)}"
+}
+
+const never_ends = Int.max_value()
+
+// Tries every hold of every mover against the wait.
+fn wait_lines(plan: Plan, outcomes: [Outcome], wait: Spell) -> Text {
+  var causes = List<(Int, Int, Text)>()
+  for id, mover in plan.movers {
+    holder = if mover.job is :crew(_) { "crew {mover.name}" } else { "train {mover.name}" }
+    for hold in outcomes[id].journal.holds {
+      (first, last) = (max(wait.run.first, hold.run.first), min(wait.run.last, hold.run.last))
+      from = max(wait.from, hold.from)
+      until = min(wait.until else never_ends, hold.until else never_ends)
+      if first > last or from >= until { continue }
+
+      end = if until == never_ends { "onward" } else { "to {clock(plan, until)}" }
+      line = "      {clock(plan, from)} {end}: {holder} holds {place(Run { first, last })}\n"
+      causes.push((from, first, line))
+    }
+  }
+
+  length = wait.until.map(until => span(until - wait.from)) else "in vain"
+  "    waits {length} for {place(wait.run)}\n" + causes.sorted().map(cause => cause.2).join("")
+}
+
+// A generated night is far shorter than an hour, so these two leave out days and hours.
+pub fn clock(plan: Plan, elapsed: Int) -> Text {
+  time = plan.window.from + elapsed
+  "{(time / 3600 % 24).zero_pad(2)}:{(time / 60 % 60).zero_pad(2)}:{(time % 60).zero_pad(2)}"
+}
+
+fn span(seconds: Int) -> Text {
+  if seconds < 60 { return "{seconds}s" }
+  if seconds % 60 == 0 { "{seconds / 60}min" } else { "{seconds / 60}min {seconds % 60}s" }
+}
+
+fn place(run: Run) -> Text {
+  if run.first < run.last { "sections {run.first}-{run.last}" } else { "section {run.first}" }
+}
