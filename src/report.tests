@@ -110,3 +110,57 @@ test "a deadlock names who blocks whom, and gives no handback" {
 
       """
 }
+
+test "an abandoned crew overruns if its site closes late" {
+  expect report_on("crew A site=1 setup=10min work=2h clear=20min abandon=00:50").starts_with("""
+    Handback at 01:10:00, 10min late (due by 01:00:00)
+
+    Overruns
+      crew A: site on section 1 closes at 01:10:00, 10min late
+
+    Abandoned
+      crew A: at 00:50:00, with its work unfinished
+
+    """)
+}
+
+test "on a deadlocked night, the sites that close late are listed with the stuck trains" {
+  expect report_on("""
+    train Up route=1,3 speed=6km/h
+    train Down route=3,1 speed=6km/h
+    crew Slow site=1 start=23:40 setup=10min work=80min clear=5min
+    crew Blocked site=2 start=23:40 setup=1min work=1min clear=1min
+    """)
+    .starts_with("""
+      No handback: trains are deadlocked (due by 01:00:00)
+
+      Overruns
+        train Up: never leaves section 2
+        train Down: never leaves section 3
+        crew Slow: site on section 1 closes at 01:15:00, 15min late
+        crew Blocked: site on section 2 closes at 01:15:00, 15min late
+
+      Abandoned
+
+      """)
+}
+
+test "a wait names every holder, in order of time and then of section" {
+  stages = "setup=0s work=10min clear=0s"
+  expect report_on("""
+    crew A site=3 {stages}
+    crew B site=1-2 {stages}
+    crew C site=2 {stages}
+    crew D site=2-3 {stages}
+    crew Last site=1-3 {stages}
+    """)
+    .ends_with("""
+        crew Last: sections 1-3, opens at 23:30:00, on track at 00:00:00, closes at 00:10:00
+          waits 30min for sections 1-3
+            23:30:00 to 23:40:00: crew B holds sections 1-2
+            23:30:00 to 23:40:00: crew A holds section 3
+            23:40:00 to 23:50:00: crew C holds section 2
+            23:50:00 to 00:00:00: crew D holds sections 2-3
+
+      """)
+}

@@ -23,6 +23,28 @@ awk 'BEGIN {
 }' > plan
 expect_headline 'Handback at 14:19:00, 8h 19min late (due by 06:00:00)'
 
+# The rest of that report, in full. Train i waits behind the first crew and every earlier train,
+# and leaves after 60 + (i - 1) + 500 minutes.
+awk '
+function clock(minutes) { return sprintf("%02d:%02d:00", minutes / 60, minutes % 60) }
+function span(minutes) { return int(minutes / 60) "h" (minutes % 60 ? " " minutes % 60 "min" : "") }
+BEGIN {
+  print "\nOverruns"
+  for (i = 1; i <= 300; i++) print "  train T" i ": leaves at " clock(559 + i) ", " span(199 + i) " late"
+  print "\nSites"
+  for (i = 1; i < 500; i += 2) {
+    print "  crew C" i ": sections " i "-" i + 1 ", opens at 00:00:00, on track at 00:00:00, closes at 01:00:00"
+  }
+  print "\nTrains"
+  for (i = 1; i <= 300; i++) {
+    print "  train T" i ": enters at " clock(59 + i) ", leaves at " clock(559 + i)
+    print "    waits " span(59 + i) " for section 1"
+    print "      00:00:00 to 01:00:00: crew C1 holds section 1"
+    for (j = 1; j < i; j++) print "      " clock(59 + j) " to " clock(60 + j) ": train T" j " holds section 1"
+  }
+}' > expected
+tail -n +2 out | cmp expected -
+
 # Every number is as large as it can be. The slow train takes 3.6 seconds a metre, rounded up, and
 # the fast one 3 seconds. With four of the longest durations, that's 62,910,962,950,245 seconds.
 most=4294967295
