@@ -12,7 +12,7 @@
 2. A train takes its next section and releases its last one in a single step.
 3. A request for a run of sections is granted whole or not at all, and a granted run is contiguous and inside the possession's limits.
 4. Each worksite's protection is opened once and closed once, even if its crew is abandoned.
-5. Handback is declared only when every site is closed and no train remains inside the possession.
+5. Handback is declared only when every site is closed and no train remains inside the possession, or is yet to enter it.
 6. Every second of a delay is put down to a mover that really held a section that was being waited for.
 7. The same plan always gets the same prediction, in whatever order the tasks happen to run.
 

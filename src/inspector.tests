@@ -8,6 +8,7 @@ pub data Account {
   entries: Int = 0,  // How many times it was granted a run while it held nothing.
   opens: Int = 0,
   closes: Int = 0,
+  leaves: Int = 0,
 }
 
 pub shared type Inspector { pub possession: Possession, pub accounts: List<Account> }
@@ -39,6 +40,11 @@ pub Inspector is Line {
     @accounts[protection.crew].closes += 1
     @accounts[protection.crew].sections.clear()
     @possession.close(take protection)
+  }
+
+  fn leave(edit self, train: MoverId) {
+    @accounts[train].leaves += 1
+    @possession.leave(train)
   }
 
   fn hand_back(self, now: Int) -> Handback? { @possession.hand_back(now) }

@@ -1,21 +1,38 @@
-// The record of who holds each section of the possession, and of which sites are protected.
+// The record of who holds each section of the possession, of which sites are protected, and of
+// which trains have left.
 import ./run { Run }
 
 // A crew or a train, by its position in the plan.
 pub type MoverId = Size
 
 // How the tasks of crews and trains share one possession.
-pub shared port Line = Possession { holder, can_grant, reserve, release, open, close, hand_back }
+pub shared port Line = Possession {
+  holder,
+  can_grant,
+  reserve,
+  release,
+  open,
+  close,
+  leave,
+  hand_back,
+}
 
-pub type SiteState = unopened | open | closed
+pub type Status =
+  | unopened  // A crew that's yet to open its protection.
+  | open
+  | closed
+  | booked  // A train that's yet to enter, or is inside.
+  | gone
 
-// `holders` has a place for each section, starting at the first limit. `sites` has one for each
-// mover, which is none for a train.
-pub type Possession { limits: Run, holders: List<MoverId?>, pub readonly sites: List<SiteState?> }
+// `holders` has a place for each section, starting at the first limit. `statuses` has one for each
+// mover.
+pub type Possession { limits: Run, holders: List<MoverId?>, pub readonly statuses: List<Status> }
   where holders.size == limits.last - limits.first + 1
-  // A crew is never on the track unless its protection is open.
+  // A crew is never on the track unless its protection is open, nor a train once it has left.
   claim every holder in @holders {
-    if holder is some(mover) { mover < @sites.size and @sites[mover] is none | some(:open) }
+    if holder is some(mover) {
+      mover < @statuses.size and @statuses[mover] is :open | :booked
+    }
   }
 
 // An open worksite. The only way to be rid of one is `Possession.close`.
@@ -28,15 +45,15 @@ pub type Handback { pub readonly at: Int }
 pub fn Possession.new(limits: Run, is_crew: [Bool]) -> Possession {
   claim result.limits == limits
   claim every section: Int { result.holder(section) is none }
-  claim result.sites.size == is_crew.size
+  claim result.statuses.size == is_crew.size
   claim every mover, has_site in is_crew {
-    result.sites[mover] == if has_site { some(SiteState.unopened) } else { none }
+    result.statuses[mover] == if has_site { Status.unopened } else { :booked }
   }
 
   Possession {
     limits,
     holders: List.filled(limits.count(), none),
-    sites: is_crew.map(has_site => if has_site { some(SiteState.unopened) } else { none }),
+    statuses: is_crew.map(has_site => if has_site { Status.unopened } else { :booked }),
   }
 }
 
@@ -61,9 +78,9 @@ pub fn Possession.can_grant(self, run: Run) -> Bool {
 
 // Gives the mover the whole run and returns true, or changes nothing and returns false.
 pub fn Possession.reserve(edit self, mover: MoverId, run: Run) -> Bool {
-  require mover < @sites.size and @sites[mover] is none | some(:open)
+  require mover < @statuses.size and @statuses[mover] is :open | :booked
   claim result == (old self).can_grant(run)
-  claim @limits == old @limits and @sites == old @sites
+  claim @limits == old @limits and @statuses == old @statuses
   claim every section: Int {
     @holder(section)
       == if result and run.first <= section <= run.last {
@@ -88,7 +105,7 @@ pub fn Possession.reserve(edit self, mover: MoverId, run: Run) -> Bool {
 pub fn Possession.release(edit self, mover: MoverId, section: Int) {
   require @holder(section) == mover
   claim @holder(section) is none
-  claim @limits == old @limits and @sites == old @sites
+  claim @limits == old @limits and @statuses == old @statuses
   claim every other: Int {
     other == section or @holder(other) == (old self).holder(other)
   }
@@ -97,22 +114,25 @@ pub fn Possession.release(edit self, mover: MoverId, section: Int) {
 }
 
 pub fn Possession.open(edit self, crew: MoverId) -> Protection {
-  require crew < @sites.size and @sites[crew] == :unopened
-  claim result.crew == crew and @sites[crew] == :open
-  claim @sites.size == (old @sites).size
-  claim every other, site in @sites { other == crew or site == (old @sites)[other] }
+  require crew < @statuses.size and @statuses[crew] == :unopened
+  claim result.crew == crew and @statuses[crew] == :open
+  claim @statuses.size == (old @statuses).size
+  claim every other, status in @statuses { other == crew or status == (old @statuses)[other] }
   claim @limits == old @limits and @holders == old @holders
 
-  @sites[crew] = :open
+  @statuses[crew] = :open
   Protection { crew }
 }
 
 // Closes the site, and frees any sections that its crew holds.
 pub fn Possession.close(edit self, take protection: Protection) {
-  require protection.crew < @sites.size and @sites[protection.crew] == :open
-  claim @sites[old protection.crew] == :closed
-  claim @sites.size == (old @sites).size
-  claim every other, site in @sites { other == old protection.crew or site == (old @sites)[other] }
+  require protection.crew < @statuses.size and @statuses[protection.crew] == :open
+  claim @statuses[old protection.crew] == :closed
+  claim @statuses.size == (old @statuses).size
+  claim every other, status in @statuses {
+    other == old protection.crew or status == (old @statuses)[other]
+  }
+
   claim @limits == old @limits
   claim every section: Int {
     held_by = (old self).holder(section)
@@ -124,16 +144,28 @@ pub fn Possession.close(edit self, take protection: Protection) {
     if holder == crew { holder = none }
   }
 
-  @sites[crew] = :closed
+  @statuses[crew] = :closed
 }
 
-// A site that's yet to open prevents the handback too, since its crew is still to come.
+// Records that the train has gone for good. It has to have released its last section.
+pub fn Possession.leave(edit self, train: MoverId) {
+  require train < @statuses.size and @statuses[train] == :booked
+  require @holders.all(holder => holder != train)
+  claim @statuses[train] == :gone
+  claim @statuses.size == (old @statuses).size
+  claim every other, status in @statuses { other == train or status == (old @statuses)[other] }
+  claim @limits == old @limits and @holders == old @holders
+
+  @statuses[train] = :gone
+}
+
+// A site that's yet to open, or a train that's yet to enter, prevents the handback too.
 pub fn Possession.hand_back(self, now: Int) -> Handback? {
   claim (result is not none)
-    == (every site in @sites { site is none | some(:closed) }
+    == (every status in @statuses { status is :closed | :gone }
       and every section in @limits.first..=@limits.last { @holder(section) is none })
   claim if result is some(handback) { handback.at == now }
 
-  is_clear = @sites.all(site => site is none | some(:closed)) and @can_grant(@limits)
+  is_clear = @statuses.all(status => status is :closed | :gone) and @can_grant(@limits)
   if is_clear { Handback { at: now } } else { none }
 }

@@ -30,6 +30,8 @@ test "closing a site frees its sections, and nobody else's" {
 
 test "there's no handback until every site is closed" {
   var possession = three_to_seven()
+  possession.leave(0)
+  possession.leave(1)
   expect possession.hand_back(0) is none
 
   protection = possession.open(2)
@@ -42,11 +44,20 @@ test "there's no handback until every site is closed" {
 test "there's no handback while a train is inside" {
   var possession = three_to_seven()
   possession.close(possession.open(2))
+  possession.leave(1)
 
   section = each(3..8)
   expect possession.reserve(0, Run.single(section))
   expect possession.hand_back(0) is none
 
   possession.release(0, section)
+  possession.leave(0)
   expect possession.hand_back(1) == Handback { at: 1 }
+}
+
+test "there's no handback while a train is yet to enter, though the line is empty" {
+  var possession = three_to_seven()
+  possession.close(possession.open(2))
+  possession.leave(each(0, 1))
+  expect possession.hand_back(0) is none
 }

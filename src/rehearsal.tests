@@ -62,6 +62,11 @@ test "a train runs in, unloads and runs back out, a section at a time" {
   expect night.handback?.at == 105
 }
 
+test "the handback waits for a train that starts after everything else has ended" {
+  night = rehearse(plan_of([crew_at(sections(1, 2), 0), train_via([(1, 0), (5, 0)], 140)]))
+  expect night.handback?.at == 190
+}
+
 test "a train keeps its section while it waits for a site, and holds up the one behind" {
   night = rehearse(plan_of([
     crew_at(sections(3, 3), 0),
@@ -130,8 +135,12 @@ fn is_safe(night_plan: Plan, accounts: [Account], can_hand_back: Bool) -> Bool {
     account = accounts[id]
     if not holds_what_it_should(mover, account, night_plan.limits) { return false }
 
-    is_clear = account.sections.is_empty() and (mover.job is :train(_) or account.closes == 1)
-    if can_hand_back and not is_clear { return false }
+    is_done = match mover.job {
+      :crew(_) => account.closes == 1
+      :train(_) => account.entries == 1 and account.leaves == 1
+    }
+
+    if can_hand_back and not (is_done and account.sections.is_empty()) { return false }
   }
 
   no_section_is_shared(accounts)

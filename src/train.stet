@@ -25,6 +25,7 @@ pub fn run_train(id: MoverId, train: Train, plan: Plan) -> Outcome {
   }
 
   Line.release(id, position else panic("a route has at least one stop"))
+  Line.leave(id)
   journal.end_hold()
   Outcome { ending: :completed, ended_at: Dispatch.now(), journal }
 }
