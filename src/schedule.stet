@@ -129,6 +129,13 @@ fn wait(mover: MoverId, request: Request?, alarm: Seconds?) -> Wake {
   reason
 }
 
+// This task read that time from the clock, and hasn't waited since.
+pub spec fn is_now(time: Seconds) -> Bool {
+  last Dispatch.now returned shown
+    and shown == time
+    and after wait returned _ { Dispatch.now called }
+}
+
 pub fn sleep_until(mover: MoverId, time: Seconds) { _ = wait(mover, none, time) }
 
 pub fn sleep(mover: MoverId, duration: Seconds) { sleep_until(mover, Dispatch.now() + duration) }

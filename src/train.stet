@@ -5,10 +5,62 @@ import ./possession { Line, MoverId }
 import ./run { Run, Section }
 import ./schedule { Dispatch, Seconds }
 
+// The sections that this task has asked for so far, in order. It stops if one is refused.
+spec fn taken() -> [Int] { Line.reserve.calls.map(call => Int(call.args.run.first)) }
+
+spec fn released() -> [Int] { Line.release.calls.map(call => call.args.section) }
+
+// It was granted each section, and has released all of them except the latest.
+spec fn holds_only_latest() -> Bool {
+  not Line.reserve returned false and released() == taken()[..max(taken().size - 1, 0)]
+}
+
+spec fn holds_nothing() -> Bool { not Line.reserve returned false and released() == taken() }
+
 pub fn run_train(id: MoverId, train: Train, plan: Plan) -> Outcome {
+  // It acts only for itself. It enters at its first stop, and moves a section at a time.
+  claim before Line.reserve(mover, run) {
+    mover == id and run.first == run.last and match taken().last() {
+      none => run.first == train.route[0].section
+      some(here) => (run.first - here).abs() == 1
+    }
+  }
+
+  claim before Line.release(mover, _) { mover == id }
+  claim never uses Line except [Line.reserve, Line.release, Line.leave]
+
+  // Other tasks run only while this one waits, so none sees it on two sections, or between two.
+  claim before schedule.wait { holds_only_latest() }
+  claim never uses tasks except [schedule.wait]
+
+  // It leaves once, from its last stop, and holds nothing from then on. A stuck train stays put.
+  claim before Line.leave(mover) { mover == id and holds_nothing() }
+  claim result.ending is :completed | :stuck
+  claim Line.leave.calls.size == if result.ending is :completed { 1 } else { 0 }
+  claim if result.ending is :stuck { holds_only_latest() }
+  claim if result.ending is :completed {
+    holds_nothing()
+      and taken().last() == train.route[train.route.size - 1].section
+      and train.route.all(stop => taken().has(stop.section))
+  }
+
+  // Its journal has just the sections that it was granted.
+  claim result.journal.holds.map(hold => hold.run) == Line.reserve.calls.map(call => call.args.run)
+  claim schedule.is_now(result.ended_at)
+
   var journal = Journal {}, position: Section? = none
-  for stop in train.route {
+  for done, stop in train.route {
+    invariant holds_only_latest() and taken().last() == position
+    invariant position == if done == 0 { none } else { some(train.route[done - 1].section) }
+    invariant train.route[..done].all(earlier => taken().has(earlier.section))
+    invariant journal.holds.map(hold => hold.run) == Line.reserve.calls.map(call => call.args.run)
+
     while position != stop.section {
+      invariant holds_only_latest() and taken().last() == position
+      invariant position is not none or done == 0
+      invariant train.route[..done].all(earlier => taken().has(earlier.section))
+      invariant journal.holds.map(hold => hold.run) == Line.reserve.calls.map(call => call.args.run)
+
       next = next_section(position, stop.section)
       if journal.wait_for_turn(id, Run.single(next)) is :deadlock {
         return Outcome { ending: :stuck, ended_at: Dispatch.now(), journal }
