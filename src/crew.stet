@@ -8,6 +8,19 @@ pub fn run_crew(id: MoverId, crew: Crew) -> Outcome {
   // Whatever happens to the crew, its protection is opened once and closed once.
   claim Line.open.calls.size == 1 and Line.close.calls.size == 1
   claim before Line.open(opened) { opened == id }
+  claim never uses Line except [Line.open, Line.reserve, Line.close]
+
+  // It asks only for its own site, and spends no time on the track unless that was granted.
+  claim before Line.reserve(mover, run) { mover == id and run == crew.site }
+  claim before schedule.sleep_until { Line.reserve returned true }
+
+  // Its protection is open for as long as it waits, works or clears.
+  claim before schedule.wait { Line.open called and Line.close never called }
+  claim never uses tasks except [schedule.wait]
+
+  // Its journal has its site just if that was granted.
+  claim result.journal.holds.map(hold => hold.run) == Line.reserve.calls.map(call => call.args.run)
+  claim result.ending is not :stuck and schedule.is_now(result.ended_at)
 
   var journal = Journal {}
   protection = Line.open(id)
