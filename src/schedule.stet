@@ -26,6 +26,7 @@ pub type Schedule { time: Seconds, states: List<State> }
   claim every state in @states {
     if state.alarm() is some(alarm) { alarm >= @time }
   }
+  claim every method { @time >= old @time }
 
 const state_changed = tasks.Notify.new()
 const mover_woken = tasks.Notify.new()
@@ -77,8 +78,6 @@ fn Schedule.wake(edit self, mover: MoverId, reason: Wake) {
 
 // Wakes whoever goes next, moving the clock on if need be. Returns false once all have finished.
 fn Schedule.wake_next(edit self) -> Bool {
-  claim @time >= old @time
-
   next_alarm = @next_alarm()
 
   // Alarms go first, so that everyone who acts at this time has asked before any turn is given.
