@@ -7,9 +7,21 @@ import ./schedule { Dispatch, Schedule }
 import ./train
 
 // `outcomes` is in the order of the plan's movers.
-pub data Night { outcomes: List<Outcome>, handback: Handback? }
+pub type Night { pub readonly outcomes: List<Outcome>, pub readonly handback: Handback? }
+  claim (@handback is none) == any outcome in @outcomes { outcome.ending is :stuck }
+  // The handback is neither before anyone has ended, nor after the last of them.
+  claim if @handback is some(handback) {
+    every outcome in @outcomes { outcome.ended_at <= handback.at }
+      and if @outcomes.is_empty() {
+        handback.at == 0
+      } else {
+        any outcome in @outcomes { outcome.ended_at == handback.at }
+      }
+  }
 
 pub fn rehearse(plan: Plan) -> Night {
+  claim result.outcomes.size == plan.movers.size
+
   with Line = take_possession(plan) { run_night(plan) }
 }
 
@@ -28,6 +40,15 @@ fn run_night(plan: Plan) -> Night {
       }
     })
 
-    Night { outcomes, handback: Line.hand_back(Dispatch.now()) }
+    conclude(outcomes)
   }
+}
+
+// Asks for the handback at the time when the last site closed or the last train left.
+fn conclude(take outcomes: List<Outcome>) -> Night {
+  if outcomes.any(outcome => outcome.ending is :stuck) { return Night { outcomes, handback: none } }
+
+  last_end = outcomes.map(outcome => outcome.ended_at).max() else 0
+  handback = Line.hand_back(last_end) else panic("the line is clear once every mover has ended")
+  Night { outcomes, handback }
 }
