@@ -7,6 +7,7 @@ import system
 import ./plan_file
 import ./rehearsal
 import ./report
+import ./verdict
 
 // Rehearses a night's possession, and predicts its handback, overruns and delays.
 // Exits with 0 if the handback is on time, and with 1 if it's late or never comes.
@@ -32,6 +33,12 @@ fn report_error(exit_code: u8, message: Str) -> u8 {
 }
 
 fn main() -> u8 {
+  // Unless the report is lost, the exit code says whether every site and train is clear in time.
+  claim every rehearsal.rehearse(rehearsed) returned night {
+    is_clear = night.outcomes.all(outcome => verdict.is_clear_by(outcome, rehearsed.window.due))
+    result == if io.with_stdout failed _ { 3 } else if is_clear { 0 } else { 1 }
+  }
+
   options = cli.read<Options>("rehearse") catch e { return cli.report(e) }
   input = read_input(options.plan) catch e { return report_error(exit_bad_input, "{e}") }
   plan = plan_file.parse_plan(input) catch e {
@@ -44,5 +51,5 @@ fn main() -> u8 {
     return report_error(exit_output_lost, "the report is incomplete: {e}")
   }
 
-  if report.is_on_time(plan.window, night) { exit_on_time } else { exit_overrun }
+  if verdict.is_on_time(plan.window, night) { exit_on_time } else { exit_overrun }
 }

@@ -5,13 +5,18 @@ import ./outcome { Outcome, Spell, Stage }
 import ./plan { Mover, Plan, Window }
 import ./rehearsal { Night }
 import ./schedule { Seconds }
+import ./verdict { Overrun, lateness }
 
 pub fn report(plan: Plan, night: Night) -> Text {
+  var overruns = ""
+  for overrun in verdict.overruns(plan.window, night) {
+    overruns.add("  {describe_overrun(plan, night, overrun)}\n")
+  }
+
   history = History.new(night.outcomes)
-  var overruns = "", abandoned = "", sites = "", trains = ""
+  var abandoned = "", sites = "", trains = ""
   for id, mover in plan.movers {
     outcome = night.outcomes[id]
-    if describe_overrun(plan.window, mover, outcome) is some(line) { overruns.add("  {line}\n") }
     if outcome.ending is :abandoned(stage, at) {
       abandoned.add("  {title(mover)}: at {clock(plan.window, at)}, {describe_stage(stage)}\n")
     }
@@ -34,14 +39,6 @@ pub fn report(plan: Plan, night: Night) -> Text {
   text
 }
 
-pub fn is_on_time(window: Window, night: Night) -> Bool {
-  night.handback is some(handback) and lateness(window, handback.at) is none
-}
-
-fn lateness(window: Window, time: Seconds) -> Seconds? {
-  if time > window.due { time - window.due } else { none }
-}
-
 fn clock(window: Window, time: Seconds) -> Text { show_time(window.from, time) }
 
 fn title(mover: Mover) -> Text {
@@ -62,15 +59,16 @@ fn headline(window: Window, night: Night) -> Text {
   "Handback at {clock(window, handback.at)}, {margin} {due}"
 }
 
-fn describe_overrun(window: Window, mover: Mover, outcome: Outcome) -> Text? {
-  if outcome.ending is :stuck { return "{title(mover)}: {describe_stuck(outcome)}" }
-  late = try lateness(window, outcome.ended_at)
+fn describe_overrun(plan: Plan, night: Night, overrun: Overrun) -> Text {
+  mover = plan.movers[overrun.mover]
+  outcome = night.outcomes[overrun.mover]
+  late = overrun.late_by else return "{title(mover)}: {describe_stuck(outcome)}"
   event = match mover.job {
     :crew(crew) => "site on {show_run(crew.site)} closes"
     :train(_) => "leaves"
   }
 
-  "{title(mover)}: {event} at {clock(window, outcome.ended_at)}, {show_duration(late)} late"
+  "{title(mover)}: {event} at {clock(plan.window, outcome.ended_at)}, {show_duration(late)} late"
 }
 
 fn describe_stuck(outcome: Outcome) -> Text {
