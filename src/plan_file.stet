@@ -9,7 +9,28 @@ const a_time = "a time such as 23:30"
 const a_duration = "a duration such as 45s, 20min or 1h30min"
 const a_run = "a section, or a run from lowest to highest such as 3-5"
 
+// A site or a route stays inside the limits, a train enters and leaves at one, and a mover's times
+// are in order and inside the possession.
+spec fn fits(mover: Mover, window: Window, limits: Run) -> Bool {
+  mover.start <= window.due and match mover.job {
+    :crew(crew) => limits.first <= crew.site.first
+      and crew.site.last <= limits.last
+      and (crew.abandon_at is not some(cutoff) or mover.start < cutoff <= window.due)
+    :train(train) => is_limit(train.route[0].section, limits)
+      and is_limit(train.route[train.route.size - 1].section, limits)
+      and every stop in train.route { limits.first <= stop.section <= limits.last }
+  }
+}
+
+spec fn is_limit(section: Int, limits: Run) -> Bool {
+  section == limits.first or section == limits.last
+}
+
 pub fn parse_plan(input: [u8]) -> Plan {
+  claim if succeeds {
+    every mover in result.movers { fits(mover, result.window, result.limits) }
+  }
+
   statements = parse_statements(input)
   header = only_possession(statements)
   window = read_window(header)
@@ -66,6 +87,8 @@ fn read_lengths(statements: [Statement], header: Statement, limits: Run) -> List
 }
 
 fn read_crew(line: Statement, window: Window, limits: Run) -> Mover {
+  claim if succeeds { fits(result, window, limits) }
+
   site = line.required("site", a_run, parse_run)
   check_inside(line, site, limits)
 
@@ -87,6 +110,8 @@ fn read_crew(line: Statement, window: Window, limits: Run) -> Mover {
 }
 
 fn read_train(line: Statement, window: Window, limits: Run) -> Mover {
+  claim if succeeds { fits(result, window, limits) }
+
   route = line.required("route", "a route such as 1,6(40min),1", notation.parse_route)
   for stop in route { check_inside(line, Run.single(stop.section), limits) }
 
