@@ -10,7 +10,18 @@ pub data Hold { holder: MoverId, spell: Spell }
 // Each section's holds, in order of time.
 pub type History { by_section: Map<Int, List<Hold>> }
 
+// Every hold that's listed is in its holder's journal.
+spec fn History.is_drawn_from(self, outcomes: [Outcome]) -> Bool {
+  every _, holds in @by_section {
+    every hold in holds {
+      hold.holder < outcomes.size and outcomes[hold.holder].journal.holds.has(hold.spell)
+    }
+  }
+}
+
 pub fn History.new(outcomes: [Outcome]) -> History {
+  claim result.is_drawn_from(outcomes)
+
   var by_section = Map<Int, List<Hold>>()
   for holder, outcome in outcomes {
     for spell in outcome.journal.holds {
@@ -26,13 +37,35 @@ pub fn History.new(outcomes: [Outcome]) -> History {
   History { by_section }
 }
 
+// The cause is the part of a listed hold that overlaps the wait.
+spec fn History.explains(self, wait: Spell, cause: Hold) -> Bool {
+  @by_section.get(cause.spell.run.first) is some(holds) and any hold in holds {
+    hold.holder == cause.holder and is_overlap(cause.spell, wait, hold.spell)
+  }
+}
+
+spec fn is_overlap(both: Spell, a: Spell, b: Spell) -> Bool {
+  every section: Int {
+    every time: Int {
+      includes(both, section, time) == (includes(a, section, time) and includes(b, section, time))
+    }
+  }
+}
+
 // Returns who held any of the sections during the wait, in order of time and then of section.
 pub fn History.causes(self, wait: Spell) -> List<Hold> {
+  // Nobody is blamed for a section or a second that they didn't hold, or that wasn't waited for.
+  claim every cause in result { @explains(wait, cause) }
+
   var causes = List<Hold>()
   for section in wait.run.first..=wait.run.last {
+    invariant every cause in causes { @explains(wait, cause) }
+
     holds = @by_section.get(section) else continue
     first = holds.partition_point(hold => ends_by(hold.spell, wait.from))
     for hold in holds[first..] {
+      invariant every cause in causes { @explains(wait, cause) }
+
       spell = overlap(wait, hold.spell) else break
 
       // A site is listed under each of its sections, but is named only once.
