@@ -75,6 +75,13 @@ test "a route has to stay inside the limits, and begin and end at one" {
   expect refusal_of("train T speed=5mph route={each("4", "4,2", "4,3,4")}") == "accepted"
 }
 
+test "a train has to start inside the possession" {
+  train = "train T speed=5mph route=2"
+  expect refusal_of("{train} start={each("23:29:59", "05:30:01")}")
+    == "5: start is outside the possession, which runs from 23:30:00 to 05:30:00"
+  expect refusal_of("{train} start={each("23:30", "05:30")}") == "accepted"
+}
+
 test "no two movers share a name" {
   expect refusal_of("train A speed=5mph route=2\ncrew A site=2 setup=1s work=1s clear=1s")
     == "6: the name A is already in use"
