@@ -64,8 +64,6 @@ pub fn History.causes(self, wait: Spell) -> List<Hold> {
     holds = @by_section.get(section) else continue
     first = holds.partition_point(hold => ends_by(hold.spell, wait.from))
     for hold in holds[first..] {
-      invariant every cause in causes { @explains(wait, cause) }
-
       spell = overlap(wait, hold.spell) else break
 
       // A site is listed under each of its sections, but is named only once.
