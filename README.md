@@ -48,7 +48,7 @@ and prints:
         waits 33min 23s for section 14
           04:37:37 to 05:11:00: crew Rerail holds section 14
 
-It exits with 0 if the handback is on time, 1 if it's late or trains are deadlocked, 2 if the plan or the command line is wrong, and 3 if the report couldn't be written.
+It exits with 0 if the handback is on time, 1 if it's late or trains are deadlocked, 2 if the plan or the command line is wrong, and 3 if the report couldn't be written. If its reader goes away, as after `| head`, it ends quietly with 141.
 
 ## Writing a plan
 
@@ -72,18 +72,48 @@ A time is `23:30` or `23:30:15`, and a night may run past midnight. A duration i
 
 ## What's proved, and what's tested
 
-**Proved, for every input:**
+### Proved, for every input
+
+Each proof covers one function or one mover's task. None says that a rehearsal ends, or that it can't panic.
+
+**Sections**
 - A request for a run is granted exactly when the run is inside the limits and nobody holds any of it. It's then granted whole, with no gaps, and otherwise no section changes hands. So no request takes a section from its holder.
 - A release frees just the one section, and closing a site frees just its crew's.
-- A crew holds sections only while its protection is open.
-- A crew's task that ends has opened one protection, its own, and closed one, whether or not it was abandoned.
-- Asking for the handback succeeds exactly when every site is closed and no section is held. The report has no other source for one.
+- A crew holds sections only while its protection is open, and a train holds none once it has left.
+
+**Trains**
+- A train enters at its first stop, and moves to one adjoining section at a time. Whenever it waits, it has been granted every section that it reserved, and has released all of them but the latest. Tasks switch only at waits, so no other mover sees it on two sections, or between two.
+- A train that finishes has been at each of its stops, has released everything, and leaves once, from its last stop. A stuck train never leaves, and keeps its section if it had entered. The order of the stops in between is only tested.
+
+**Crews**
+- A crew's task that ends has opened one protection, its own, and closed one, whether or not it was abandoned. The protection is open all the time that it waits, works or clears.
+- A crew reserves only its own site, and spends no time on it unless that was granted.
+
+**The handback and the overruns**
+- Asking for the handback succeeds exactly when every site is closed, every train has left and no section is held. So a crew or a train that's yet to start prevents it. The report has no other source for one.
+- A night has a handback exactly when no train is stuck. It's at the time when the last site closed or the last train left, or at `from` if there are none. Each mover takes that time from the clock after its last wait.
+- The overruns are exactly the stuck trains, and the sites and trains that close or leave after `due`, each by the right amount. That includes abandoned crews and deadlocked nights. Printing them is only tested.
+- Once a plan is rehearsed, and unless the report is lost, the exit code is 0 if there's no overrun, and otherwise 1.
+
+**Delays**
+- A mover's journal lists just the runs that it was granted. Each cause that's found for a wait is the part of a hold in those journals that overlaps the wait. The journals' times, and that no cause is left out, are only tested.
+
+**The plan and the clock**
+- In a plan that's accepted, every site and route is inside the limits, every route begins and ends at a limit, and `start` and `abandon` are in order and inside the possession. That a good plan is accepted, and read as it was written, is only tested.
 - The clock never goes back, or past a time that a mover is waiting for.
 
-**Checked at run time:** a mover releases only a section that it holds, and no site opens or closes twice.
+### Checked at run time
 
-**Only tested:**
-- That crews and trains act on what they're granted. On generated plans, in many orders of the tasks, it's checked at every step that no section has two holders, and that a train is never seen between taking a section and releasing its last.
-- The predicted times, who goes first, and finding a deadlock. They're compared with a plain second-by-second model.
+The program panics, and prints no report, unless:
+- A mover releases only a section that it holds, no site opens or closes twice, and a train leaves just once and with nothing held.
+- A mover's sections are free when its turn comes.
+- The line is clear when every mover has ended and none is stuck.
+- The clock stays within 64 bits. It takes over half a million of the longest durations to break that.
+
+### Only tested
+
+These are tested on examples, and on generated plans with up to 8 sections and 20 movers, whose tracks, times and speeds all vary.
+- The tasks running together. In many orders of the tasks, it's checked at every step that no section has two holders, that a train is never seen between taking a section and releasing its last, and that the handback would be refused until everyone is done.
+- The predicted times, who goes first, finding a deadlock, and that the order of the tasks changes nothing. They're compared with a plain second-by-second model.
 - That every second of a delay is put down to exactly those who were in the way.
-- Reading the plan, and writing the report.
+- Reading the plan, and writing the report. Each generated plan is written out and given to the command, whose whole report and exit code are compared with the model's. A script also checks every line of the report for 500 sections and 550 movers.

@@ -7,7 +7,8 @@ const day = 24 * 3600
 const duration_units: List<(Text, Int)> = [("h", 3600), ("min", 60), ("s", 1)]
 const speed_units: List<(Text, Int)> = [("km/h", 1_000_000), ("mph", 1_609_344)]
 
-// Every number in a plan has to fit in 32 bits, which keeps the clock far from overflowing.
+// Every number in a plan has to fit in 32 bits, so the clock has room for half a million of the
+// longest durations.
 pub fn parse_number(text: Str) -> u32? { u32.of(try text.parse_digits(10)) }
 
 // Reads "3-5", or "3" for a single section.
