@@ -64,6 +64,13 @@ test "a plan that's missing or wrong exits with 2, and says why" with scenarios 
   })
 }
 
+test "a crew after a comment that ends in a lone CR isn't left out of the night" with scenarios {
+  plan = "{track}\n# Crews\rcrew A site=1 setup=1h work=3h clear=1h\r"
+  with_tool(() => {
+    expect run_command("", input: plan) == refused("line 4: a line has to end with LF or CR LF")
+  })
+}
+
 test "a reader that goes away ends the tool with 141" with scenarios {
   with_tool(() => {
     process = start_command("plan")
