@@ -6,6 +6,40 @@ test "comments, blank lines, CR LF and a byte-order mark are skipped" {
   ]
 }
 
+// Everything that Unicode says has to end a line, and so that an editor may show as ending one.
+table LineEnd | text: Str {
+  lf          | "\n"
+  cr_lf       | "\r\n"
+  cr          | "\r"
+  vertical    | "\u{b}"
+  form_feed   | "\u{c}"
+  next_line   | "\u{85}"
+  line        | "\u{2028}"
+  paragraph   | "\u{2029}"
+}
+
+data WrittenLine { has_crew: Bool, has_comment: Bool, end: LineEnd }
+
+test "however its lines end, a plan is read in full or refused" (lines: List<WrittenLine>) {
+  var input = "", names = List<Text>()
+  for at, line in lines {
+    if line.has_crew {
+      names.push("C{at}")
+      input += "crew C{at} site=1"
+    }
+
+    if line.has_comment { input += " # note" }
+    input += line.end.text
+  }
+
+  statements = parse_statements(input) catch _ {
+    expect lines.any(line => line.end is not :lf | :cr_lf)
+    return
+  }
+
+  expect statements.map(statement => statement.name) == names
+}
+
 fn refusal(input: [u8]) -> Text {
   _ = parse_statements(input) catch e { return "{e.line else 0}: {e.message}" }
   "accepted"
