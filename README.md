@@ -52,7 +52,7 @@ It exits with 0 if the handback is on time, 1 if it's late or trains are deadloc
 
 ## Writing a plan
 
-The track is one line of numbered sections. Lines and their fields may come in any order, and `#` starts a comment. Fields in brackets are optional.
+The track is one line of numbered sections. Lines and their fields may come in any order, and `#` starts a comment. Lines end with LF or CR LF. Fields in brackets are optional.
 
 | Line | Field | Meaning |
 |-|-|-|

@@ -13,11 +13,20 @@ pub table Kind | is_named: Bool | keys: Str {
 
 pub data Statement { line: Int, kind: Kind, name: Text, fields: Map<Text, Text> }
 
+// An editor may show any of these as the end of a line.
+const other_line_breaks: List<Text> = ["\r", "\u{b}", "\u{c}", "\u{85}", "\u{2028}", "\u{2029}"]
+
 // Skips blank lines, and comments, which run from a # to the end of the line.
 pub fn parse_statements(input: [u8]) -> List<Statement> {
   var statements = List<Statement>(), line = 0
   for bytes in (input.strip_prefix("\u{feff}") else input).split('\n') {
     line += 1
+
+    // What follows such a break would look like a statement, but might be skipped as a comment.
+    if other_line_breaks.any(line_break => bytes.trim().contains(line_break)) {
+      fail PlanError { line, message: "a line has to end with LF or CR LF" }
+    }
+
     (content, _) = bytes.cut('#')
     text = content.utf8() else fail PlanError { line, message: "the line isn't UTF-8" }
     words = text.words().list()
