@@ -6,6 +6,11 @@ test "comments, blank lines, CR LF and a byte-order mark are skipped" {
   ]
 }
 
+test "files that each begin with a byte-order mark can be joined" {
+  statements = parse_statements("\u{feff}section 1\r\n" + "\u{feff}crew A\r\n")
+  expect statements.map(statement => statement.name) == ["1", "A"]
+}
+
 // Everything that Unicode says has to end a line, and so that an editor may show as ending one.
 table LineEnd | text: Str {
   lf          | "\n"
