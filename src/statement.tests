@@ -23,11 +23,12 @@ table LineEnd | text: Str {
   paragraph   | "\u{2029}"
 }
 
-data WrittenLine { has_crew: Bool, has_comment: Bool, end: LineEnd }
+data WrittenLine { begins_file: Bool, has_crew: Bool, has_comment: Bool, end: LineEnd }
 
 test "however its lines end, a plan is read in full or refused" (lines: List<WrittenLine>) {
   var input = "", names = List<Text>()
   for at, line in lines {
+    if line.begins_file { input += "\u{feff}" }
     if line.has_crew {
       names.push("C{at}")
       input += "crew C{at} site=1"
