@@ -19,8 +19,11 @@ const other_line_breaks: List<Text> = ["\r", "\u{b}", "\u{c}", "\u{85}", "\u{202
 // Skips blank lines, and comments, which run from a # to the end of the line.
 pub fn parse_statements(input: [u8]) -> List<Statement> {
   var statements = List<Statement>(), line = 0
-  for bytes in (input.strip_prefix("\u{feff}") else input).split('\n') {
+  for written in input.split('\n') {
     line += 1
+
+    // A plan may be several files joined together, each with its own byte-order mark.
+    bytes = written.strip_prefix("\u{feff}") else written
 
     // What follows such a break would look like a statement, but might be skipped as a comment.
     if other_line_breaks.any(line_break => bytes.trim().contains(line_break)) {
