@@ -86,3 +86,10 @@ test "no two movers share a name" {
   expect refusal_of("train A speed=5mph route=2\ncrew A site=2 setup=1s work=1s clear=1s")
     == "6: the name A is already in use"
 }
+
+test "a name is the same however its accents were typed, but not in another case" {
+  train = "speed=5mph route=2"
+  expect refusal_of("train Ren\u{e9} {train}\ntrain Rene\u{301} {train}")
+    == "6: the name Rene\u{301} is already in use"
+  expect refusal_of("train René {train}\ntrain {each("Rene", "RENÉ")} {train}") == "accepted"
+}
