@@ -30,3 +30,4 @@
 - `start` and `abandon` have to lie between `from` and `due`, and `abandon` has to be after `start`. A possession is shorter than 24 hours, and a predicted time that's 24 hours or more after `from` is marked, as in `01:00:00+1d`.
 - Sections outside the limits may be listed, but a site or a route that uses one is refused. Only a plan's first mistake is reported.
 - A line with another kind of line break in it, such as a lone CR, is refused, even if that's in a comment.
+- Names that differ in case are different names. Names that differ only in how an accent was typed are the same.

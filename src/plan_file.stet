@@ -1,4 +1,5 @@
 // Reads a plan file, and refuses a plan that can't be rehearsed. README.md describes the format.
+import unicode
 import ./notation { parse_duration, parse_run, parse_time_of_day, show_run, show_time, time_since }
 import ./plan { Crew, Metres, Mover, Plan, Train, Window }
 import ./run { Run }
@@ -45,7 +46,10 @@ pub fn parse_plan(input: [u8]) -> Plan {
       :possession | :section => continue
     }
 
-    if not names.add(line.name) { fail line.error("the name {line.name} is already in use") }
+    if not names.add(unicode.nfc(line.name)) {
+      fail line.error("the name {line.name} is already in use")
+    }
+
     movers.push(mover)
   }
 
