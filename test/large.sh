@@ -57,3 +57,18 @@ train Slow route=$most($longest) speed=1km/h
 train Fast route=$most speed=${most}mph
 END
 expect_headline 'Handback at 06:10:45+728136145d, 17475267462h 10min 46s late (due by 23:59:59)'
+
+# 600,000 of the longest unloading times are more than the clock can count.
+awk -v longest="$longest" 'BEGIN {
+  print "possession from=00:00 due=06:00 limits=1\nsection 1 length=1m"
+  printf "train T speed=1km/h route=1"
+  for (i = 0; i < 600000; i++) printf ",1(%s)", longest
+  print ""
+}' > plan
+code=0
+"$PROGRAM" plan > out 2> err || code=$?
+if [ "$code" != 2 ] || [ -s out ]; then
+  echo "expected the plan to be refused, but got exit code $code: $(head -n 1 err)"
+  exit 1
+fi
+echo "rehearse: the plan's times add up to more than the clock can count" | cmp - err
