@@ -2,6 +2,7 @@
 import unicode
 import ./notation { parse_duration, parse_run, parse_time_of_day, show_run, show_time, time_since }
 import ./plan { Crew, Metres, Mover, Plan, Train, Window }
+import ./rehearsal { latest_end }
 import ./run { Run }
 import ./schedule { Seconds }
 import ./statement { PlanError, Statement, parse_statements }
@@ -31,6 +32,8 @@ pub fn parse_plan(input: [u8]) -> Plan {
   claim if succeeds {
     every mover in result.movers { fits(mover, result.window, result.limits) }
   }
+
+  claim if succeeds { latest_end(result) <= Int.max_value() }
 
   statements = parse_statements(input)
   header = only_possession(statements)

@@ -25,6 +25,15 @@ pub fn rehearse(plan: Plan) -> Night {
   with Line = take_possession(plan) { run_night(plan) }
 }
 
+// A time that the clock can't pass. Every `start` and `abandon` has come by `due`, and after that
+// the clock only moves while someone is busy. So at worst, the movers then go one at a time.
+pub fn latest_end(plan: Plan) -> i128 {
+  plan.window.due + plan.movers.sum(mover => match mover.job {
+    :crew(details) => i128(details.setup) + details.work + details.clearing
+    :train(details) => train.longest_journey(details, plan)
+  })
+}
+
 fn take_possession(plan: Plan) -> Possession {
   Possession.new(plan.limits, plan.movers.map(mover => mover.job is :crew(_)))
 }

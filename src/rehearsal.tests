@@ -112,6 +112,22 @@ fn expect_as_modelled(generated: Plan) {
   }
 }
 
+test "no night goes on past its latest end" (sample: Sample, seed: u32) {
+  for generated in [sample_plan(sample), busy_plan(seed)] {
+    expect rehearse(generated).outcomes.all(outcome => outcome.ended_at <= latest_end(generated))
+  }
+}
+
+test "the latest end is reached by movers that start at the deadline and go one at a time" {
+  night_plan = Plan {
+    ..plan_of([crew_at(sections(1, 1), 150), train_via([(1, 50)], 150)]),
+    limits: sections(1, 1),
+    lengths: [100],
+  }
+
+  expect latest_end(night_plan) == 340 and rehearse(night_plan).handback?.at == 340
+}
+
 fn no_section_is_shared(accounts: [Account]) -> Bool {
   held = accounts.flat_map(account => account.sections)
   Set.of(held).size == held.size

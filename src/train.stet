@@ -101,6 +101,13 @@ fn advance(id: MoverId, rear: Section?, next: Section) {
   }
 }
 
+// The most time that the train can spend running and unloading. No stop is further from the one
+// before it than the whole possession is long.
+pub fn longest_journey(train: Train, plan: Plan) -> i128 {
+  crossing = plan.lengths.sum(length => i128(running_time(length, train.speed)))
+  train.route.sum(stop => crossing + stop.unloading)
+}
+
 fn running_time(length: Metres, speed: Speed) -> Seconds {
   // It's the first whole second at which the train has covered the length.
   claim (result - 1) * speed < length * 1000 * 3600 <= result * speed
