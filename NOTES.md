@@ -31,3 +31,4 @@
 - Sections outside the limits may be listed, but a site or a route that uses one is refused. Only a plan's first mistake is reported.
 - A line with another kind of line break in it, such as a lone CR, is refused, even if that's in a comment.
 - Names that differ in case are different names. Names that differ only in how an accent was typed are the same.
+- A plan is refused if its crews and trains, going one at a time, might take longer than the clock can count, which is 292 billion years.

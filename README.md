@@ -108,12 +108,12 @@ The program panics, and prints no report, unless:
 - A mover releases only a section that it holds, no site opens or closes twice, and a train leaves just once and with nothing held.
 - A mover's sections are free when its turn comes.
 - The line is clear when every mover has ended and none is stuck.
-- The clock stays within 64 bits. It takes over half a million of the longest durations to break that.
 
 ### Only tested
 
 These are tested on examples, and on generated plans with up to 8 sections and 20 movers, whose tracks, times and speeds all vary.
 - The tasks running together. In many orders of the tasks, it's checked at every step that no section has two holders, that a train is never seen between taking a section and releasing its last, and that the handback would be refused until everyone is done.
 - The predicted times, who goes first, finding a deadlock, and that the order of the tasks changes nothing. They're compared with a plain second-by-second model.
+- That the clock can't overflow. A plan is refused if its times could add up to more than 64 bits hold, and no generated night outlasts that sum.
 - That every second of a delay is put down to exactly those who were in the way.
 - Reading the plan, and writing the report. Each generated plan is written out and given to the command, whose whole report and exit code are compared with the model's. A script also checks every line of the report for 500 sections and 550 movers.

@@ -56,7 +56,15 @@ pub fn parse_plan(input: [u8]) -> Plan {
     movers.push(mover)
   }
 
-  Plan { window, limits, lengths, movers }
+  parsed = Plan { window, limits, lengths, movers }
+  if latest_end(parsed) > Int.max_value() {
+    fail PlanError {
+      line: none,
+      message: "the plan's times add up to more than the clock can count",
+    }
+  }
+
+  parsed
 }
 
 fn only_possession(statements: [Statement]) -> Statement {

@@ -1,7 +1,7 @@
 // The lines of a plan file. Each has a kind, usually a name, and fields, as in
 // `section 3 length=600m`.
 
-// `line` is none for something that's missing from the plan as a whole.
+// `line` is none for a mistake in the plan as a whole.
 pub data PlanError { line: Int?, message: Text }
 
 pub table Kind | is_named: Bool | keys: Str {
