@@ -27,6 +27,12 @@ pub type Schedule { time: Seconds, states: List<State> }
     if state.alarm() is some(alarm) { alarm >= @time }
   }
   claim every method { @time >= old @time }
+  // Nor does it pass one in the step that wakes its mover.
+  claim every method {
+    every state in old @states {
+      if state.alarm() is some(alarm) { alarm >= @time }
+    }
+  }
 
 const state_changed = tasks.Notify.new()
 const mover_woken = tasks.Notify.new()
