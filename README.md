@@ -96,7 +96,7 @@ Each proof covers one function or one mover's task. None says that a rehearsal e
 - Once a plan is rehearsed, and unless the report is lost, the exit code is 0 if there's no overrun, and otherwise 1.
 
 **Delays**
-- A mover's journal lists just the runs that it was granted. Each cause that's found for a wait is the part of a hold in those journals that overlaps the wait. The journals' times, and that no cause is left out, are only tested.
+- A mover's journal lists just the runs that it was granted. Each cause that's found for a wait is the part of a hold in those journals that overlaps the wait, by at least a second. The journals' times, and that no cause is left out, are only tested.
 
 **The plan and the clock**
 - In a plan that's accepted, every site and route is inside the limits, every route begins and ends at a limit, and `start` and `abandon` are in order and inside the possession. That a good plan is accepted, and read as it was written, is only tested.

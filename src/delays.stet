@@ -37,11 +37,13 @@ pub fn History.new(outcomes: [Outcome]) -> History {
   History { by_section }
 }
 
-// The cause is the part of a listed hold that overlaps the wait.
+// The cause is the part of a listed hold that overlaps the wait, and it lasts at least a second.
 spec fn History.explains(self, wait: Spell, cause: Hold) -> Bool {
-  @by_section.get(cause.spell.run.first) is some(holds) and any hold in holds {
-    hold.holder == cause.holder and is_overlap(cause.spell, wait, hold.spell)
-  }
+  includes(cause.spell, cause.spell.run.first, cause.spell.from)
+    and @by_section.get(cause.spell.run.first) is some(holds)
+    and any hold in holds {
+      hold.holder == cause.holder and is_overlap(cause.spell, wait, hold.spell)
+    }
 }
 
 spec fn is_overlap(both: Spell, a: Spell, b: Spell) -> Bool {
