@@ -93,7 +93,7 @@ Each proof covers one function or one mover's task. None says that a rehearsal e
 - Asking for the handback succeeds exactly when every site is closed, every train has left and no section is held. So a crew or a train that's yet to start prevents it. The report has no other source for one.
 - A night has a handback exactly when no train is stuck. It's at the time when the last site closed or the last train left, or at `from` if there are none. Each mover takes that time from the clock after its last wait.
 - The overruns are exactly the stuck trains, and the sites and trains that close or leave after `due`, each by the right amount. That includes abandoned crews and deadlocked nights. Printing them is only tested.
-- Once a plan is rehearsed, and unless the report is lost, the exit code is 0 if there's no overrun, and otherwise 1.
+- A plan that's accepted is rehearsed. Unless the report is lost, the exit code is then 0 if there's no overrun, and otherwise 1. It's 2 if the plan can't be read or is refused.
 
 **Delays**
 - A mover's journal lists just the runs that it was granted. Each cause that's found for a wait is the part of a hold in those journals that overlaps the wait, by at least a second. The journals' times, and that no cause is left out, are only tested.

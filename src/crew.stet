@@ -20,6 +20,7 @@ pub fn run_crew(id: MoverId, crew: Crew) -> Outcome {
 
   // Its journal has its site just if that was granted.
   claim result.journal.holds.map(hold => hold.run) == Line.reserve.calls.map(call => call.args.run)
+  claim result.journal.holds.is_empty() or Line.reserve never returned false
   claim result.ending is not :stuck and schedule.is_now(result.ended_at)
 
   var journal = Journal {}

@@ -33,6 +33,10 @@ fn report_error(exit_code: u8, message: Str) -> u8 {
 }
 
 fn main() -> u8 {
+  // The plan that was read is the one that's rehearsed, and one that's refused gets no verdict.
+  claim after plan_file.parse_plan returned parsed { rehearsal.rehearse(parsed) called }
+  claim if read_input failed _ or plan_file.parse_plan failed _ { result == 2 }
+
   // Unless the report is lost, the exit code says whether every site and train is clear in time.
   claim every rehearsal.rehearse(rehearsed) returned night {
     is_clear = night.outcomes.all(outcome => verdict.is_clear_by(outcome, rehearsed.window.due))
