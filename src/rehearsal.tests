@@ -78,6 +78,22 @@ test "a train keeps its section while it waits for a site, and holds up the one 
   expect night.endings() == [(:completed, 130), (:completed, 160), (:completed, 170)]
 }
 
+// Section 1 is released at 130s. The train's rear section, 2, is released at `moves_at`.
+fn long_wait_ends(moves_at: u8) -> Int? {
+  night = rehearse(plan_of([
+    crew_at(sections(1, 1), 0),
+    train_via([(5, 0), (2, moves_at - 40), (5, 0)], 0),
+    crew_at(sections(1, 2), 35),
+    crew_at(sections(1, 1), 50),
+  ]))
+  night.outcomes[2].journal.waits[0].until
+}
+
+test "a train's rear section isn't free until the train's own turn in that second" {
+  expect long_wait_ends(moves_at: 129) == 130
+  expect long_wait_ends(moves_at: 130) == 260
+}
+
 test "trains that meet head-on prevent the handback, and a crew behind them is abandoned" {
   night = rehearse(plan_of([
     train_via([(1, 0), (5, 0)], 0),
