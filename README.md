@@ -70,6 +70,8 @@ The track is one line of numbered sections. Lines and their fields may come in a
 
 A time is `23:30` or `23:30:15`, and a night may run past midnight. A duration is `45s`, `20min` or `1h30min`. Numbers are whole, and at most 4,294,967,295. A name is one word, and no two crews or trains share one. NOTES.md has the finer rules, such as who goes first.
 
+**Take care on a night when the clocks change.** A plan has no date, so 23:30 to 05:30 always counts as six hours. When the clocks go forward there are really only five, and a handback that's reported as on time may be up to an hour late. When they go back there are seven. On either night, write every time, including `due`, as the clock would show it without the change, and read the report's times the same way.
+
 ## What's proved, and what's tested
 
 ### Proved, for every input
