@@ -1,4 +1,5 @@
 // A slow, plain rehearsal to compare the real one with. It has no tasks, and visits every second.
+import ./model_way_out { model_shut_in }
 import ./outcome { Ending, Journal, Outcome, Spell }
 import ./plan { Crew, Mover, Plan, Train }
 import ./run { Run }
@@ -9,6 +10,7 @@ data Leg { run: Run, stay: Int }
 
 // `ready_at` is when the mover wants its next leg, or has ended its last.
 data Actor {
+  is_train: Bool,
   legs: List<Leg>,
   legs_begun: Int = 0,
   ready_at: Int,
@@ -46,7 +48,7 @@ fn actor_for(mover: Mover, plan: Plan) -> Actor {
     :train(train) => legs_of(train, plan)
   }
 
-  Actor { legs, ready_at: mover.start }
+  Actor { is_train: mover.job is :train(_), legs, ready_at: mover.start }
 }
 
 fn cutoff_of(mover: Mover) -> Int? {
@@ -95,20 +97,49 @@ fn Actor.leave_if_due(edit self, mover: Mover, now: Int) {
   }
 }
 
-fn can_go(actor: Actor, actors: [Actor], now: Int) -> Bool {
+fn wants_free_run(actor: Actor, actors: [Actor], now: Int) -> Bool {
   run = actor.wanted(now) else return false
   actors.all(
     other => other.held is not some(held) or held.last < run.first or run.last < held.first
   )
 }
 
-pub fn model_outcomes(plan: Plan) -> List<Outcome> {
+// The first train that would be shut in if this actor began its next leg.
+fn would_shut_in(mover: Int, actors: [Actor]) -> Int? {
+  if not actors[mover].is_train { return none }
+
+  var paths = List.filled(actors.size, List<Int>())
+  for id, actor in actors {
+    if id == mover {
+      paths[id] = actor.sections_from(actor.legs_begun)
+    } else if actor.is_train and actor.held is not none {
+      paths[id] = actor.sections_from(actor.legs_begun - 1)
+    }
+  }
+
+  model_shut_in(paths, mover)
+}
+
+fn Actor.sections_from(self, first_leg: Int) -> List<Int> {
+  @legs[first_leg..].map(leg => Int(leg.run.first))
+}
+
+fn first_to_go(actors: [Actor], now: Int, is_regulated: Bool) -> Int? {
+  var ready = List<Int>()
+  for id, actor in actors {
+    if not wants_free_run(actor, actors, now) { continue }
+    if not is_regulated or would_shut_in(id, actors) is none { ready.push(id) }
+  }
+
+  ready.min_by(id => (actors[id].ready_at, id))
+}
+
+pub fn model_outcomes(plan: Plan, is_regulated: Bool) -> List<Outcome> {
   var actors = plan.movers.map(mover => actor_for(mover, plan)), now = 0
   loop {
     for id, mover in plan.movers { actors[id].leave_if_due(mover, now) }
 
-    first_to_go = actors.find_min_by(actor => (not can_go(actor, actors, now), actor.ready_at))
-    if first_to_go is some(id) and can_go(actors[id], actors, now) {
+    if first_to_go(actors, now, is_regulated) is some(id) {
       actors[id].begin_leg(plan.movers[id], now)
       continue
     }

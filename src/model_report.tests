@@ -8,7 +8,7 @@ import ./run { Run }
 pub data Expected { exit_code: u8, report: Text }
 
 pub fn model_report(plan: Plan) -> Expected {
-  outcomes = model_outcomes(plan)
+  outcomes = model_outcomes(plan, is_regulated: false)
   var overruns = "", abandoned = "", sites = "", trains = ""
   for id, mover in plan.movers {
     outcome = outcomes[id]

@@ -1,5 +1,6 @@
 // What happened to one mover in the night, as its task recorded it.
 import ./possession { MoverId }
+import ./regulator { Course }
 import ./run { Run }
 import ./schedule { Dispatch, Seconds, Wake }
 
@@ -25,9 +26,10 @@ pub fn Journal.wait_for_turn(
   mover: MoverId,
   run: Run,
   give_up_at: Seconds? = none,
+  course: Course? = none,
 ) -> Wake {
   from = Dispatch.now()
-  reason = schedule.wait_for_turn(mover, run, give_up_at)
+  reason = schedule.wait_for_turn(mover, run, give_up_at, course)
   until = if reason is :deadlock { none } else { some(Dispatch.now()) }
   if until != from { @waits.push(Spell { run, from, until }) }
   reason

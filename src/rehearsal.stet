@@ -19,10 +19,11 @@ pub type Night { pub readonly outcomes: List<Outcome>, pub readonly handback: Ha
       }
   }
 
-pub fn rehearse(plan: Plan) -> Night {
+// On a regulated night, a train is kept back from any move that would leave no way out.
+pub fn rehearse(plan: Plan, is_regulated: Bool = false) -> Night {
   claim result.outcomes.size == plan.movers.size
 
-  with Line = take_possession(plan) { run_night(plan) }
+  with Line = take_possession(plan) { run_night(plan, is_regulated) }
 }
 
 // A time that the clock can't pass. Every `start` and `abandon` has come by `due`, and after that
@@ -38,8 +39,8 @@ fn take_possession(plan: Plan) -> Possession {
   Possession.new(plan.limits, plan.movers.map(mover => mover.job is :crew(_)))
 }
 
-fn run_night(plan: Plan) -> Night {
-  with Dispatch = Schedule.new(plan.movers.size) {
+fn run_night(plan: Plan, is_regulated: Bool) -> Night {
+  with Dispatch = Schedule.new(plan.movers.size, is_regulated) {
     outcomes = schedule.run_movers(plan.movers.size, id => {
       mover = plan.movers[id]
       schedule.sleep_until(id, mover.start)

@@ -108,17 +108,60 @@ test "trains that meet head-on prevent the handback, and a crew behind them is a
   expect night.handback is none
 }
 
+test "a regulated train stays outside until the one that's coming back has left" {
+  movers = [train_via([(1, 0), (3, 50), (1, 0)], 0), train_via([(1, 0), (5, 0)], 15)]
+  expect rehearse(plan_of(movers)).handback is none
+
+  night = rehearse(plan_of(movers), is_regulated: true)
+  expect night.outcomes[1].journal.waits == [spell(1, 15, 100)]
+  expect night.endings() == [(:completed, 100), (:completed, 150)]
+}
+
+test "a crew or a later train may take the section that a train is kept back from" {
+  movers = [
+    train_via([(5, 200), (1, 0)], 0),
+    train_via([(1, 0), (5, 0)], 5),
+    crew_at(sections(1, 1), 10),
+    train_via([(1, 0), (2, 0), (1, 0)], 20),
+  ]
+  night = rehearse(plan_of(movers), is_regulated: true)
+  expect night.outcomes.map(outcome => Int(outcome.journal.holds[0].from)) == [0, 250, 10, 140]
+}
+
+test "a regulated train stops just short of where an oncoming one turns, until it has" {
+  movers = [train_via([(5, 0), (2, 0), (5, 0)], 0), train_via([(1, 0), (5, 0)], 0)]
+  night = rehearse(plan_of(movers), is_regulated: true)
+  expect night.outcomes[0].journal.holds[3] == spell(2, 30, 40)
+  expect night.outcomes[1].journal.waits == [spell(2, 10, 40)]
+}
+
 test "in any order of the tasks, a night goes as the plain model says" (sample: Sample) {
-  expect_as_modelled(sample_plan(sample))
+  expect_as_modelled(sample_plan(sample), is_regulated: false)
 }
 
 test "in any order of the tasks, a busy night goes as the plain model says" (seed: u32) {
-  expect_as_modelled(busy_plan(seed))
+  expect_as_modelled(busy_plan(seed), is_regulated: false)
 }
 
-fn expect_as_modelled(generated: Plan) {
-  expected = model_outcomes(generated)
-  night = simulate(only: [], () => rehearse(generated))
+test "in any order of the tasks, a regulated night goes as the plain model says" (sample: Sample) {
+  expect_as_modelled(sample_plan(sample), is_regulated: true)
+}
+
+test "in any order of the tasks, a busy regulated night goes as the model says" (seed: u32) {
+  expect_as_modelled(busy_plan(seed), is_regulated: true)
+}
+
+test "every train leaves on a regulated night, and there's a handback" (sample: Sample, seed: u32) {
+  for generated in [sample_plan(sample), busy_plan(seed)] {
+    night = rehearse(generated, is_regulated: true)
+    expect night.handback is not none
+    expect night.outcomes.all(outcome => outcome.ending is not :stuck | :abandoned(:deadlocked, _))
+  }
+}
+
+fn expect_as_modelled(generated: Plan, is_regulated: Bool) {
+  expected = model_outcomes(generated, is_regulated)
+  night = simulate(only: [], () => rehearse(generated, is_regulated))
   expect night.outcomes == expected
 
   if expected.any(outcome => outcome.ending is :stuck) {
@@ -130,7 +173,10 @@ fn expect_as_modelled(generated: Plan) {
 
 test "no night goes on past its latest end" (sample: Sample, seed: u32) {
   for generated in [sample_plan(sample), busy_plan(seed)] {
-    expect rehearse(generated).outcomes.all(outcome => outcome.ended_at <= latest_end(generated))
+    for is_regulated in [false, true] {
+      night = rehearse(generated, is_regulated)
+      expect night.outcomes.all(outcome => outcome.ended_at <= latest_end(generated))
+    }
   }
 }
 
@@ -179,19 +225,23 @@ fn is_safe(night_plan: Plan, accounts: [Account], can_hand_back: Bool) -> Bool {
 }
 
 test "the safety rules hold at every step, in any order of the tasks" (sample: Sample) {
-  expect_safe(sample_plan(sample))
+  expect_safe(sample_plan(sample), is_regulated: false)
 }
 
 test "the safety rules hold at every step of a busy night" (seed: u32) {
-  expect_safe(busy_plan(seed))
+  expect_safe(busy_plan(seed), is_regulated: false)
 }
 
-fn expect_safe(generated: Plan) {
+test "the safety rules hold at every step of a busy regulated night" (seed: u32) {
+  expect_safe(busy_plan(seed), is_regulated: true)
+}
+
+fn expect_safe(generated: Plan, is_regulated: Bool) {
   accounts = generated.movers.map(_ => Account {})
   with Line = Inspector { possession: take_possession(generated), accounts } {
     _ = always(
       () => is_safe(generated, Line.accounts, Line.hand_back(0) is not none),
-      () => simulate(only: [], () => run_night(generated)),
+      () => simulate(only: [], () => run_night(generated, is_regulated)),
     )
 
     for id, mover in generated.movers {

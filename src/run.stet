@@ -11,4 +11,9 @@ pub fn Run.count(self) -> Int { @last - @first + 1 }
 
 pub fn Run.has(self, section: Int) -> Bool { @first <= section <= @last }
 
+// The shortest run that has this one and the section.
+pub fn Run.stretched_to(self, section: Section) -> Run {
+  Run { first: min(@first, section), last: max(@last, section) }
+}
+
 pub fn Run.covers(self, other: Run) -> Bool { @first <= other.first and other.last <= @last }

@@ -5,6 +5,7 @@
 // the order in which tasks happen to run never affects who gets them.
 import tasks
 import ./possession { Line, MoverId }
+import ./regulator { Course, Regulator }
 import ./run { Run }
 
 // A length of time, or a time that's counted from the start of the possession.
@@ -17,11 +18,13 @@ pub type Wake =
   | turn      // Its sections are free, and stay so until it next waits.
   | deadlock  // Its sections will never be free.
 
-pub data Request { run: Run, since: Seconds }
+// Only a train has a `course`, which is the one that it would be on once it had taken the run.
+pub data Request { run: Run, since: Seconds, course: Course? }
 
 pub type State = running(Wake) | waiting(request: Request?, alarm: Seconds?) | finished
 
-pub type Schedule { time: Seconds, states: List<State> }
+// There's a `regulator` only on a night when trains are kept back.
+pub type Schedule { time: Seconds, states: List<State>, regulator: Regulator? }
   // The clock never passes an alarm.
   claim every state in @states {
     if state.alarm() is some(alarm) { alarm >= @time }
@@ -37,8 +40,12 @@ pub type Schedule { time: Seconds, states: List<State> }
 const state_changed = tasks.Notify.new()
 const mover_woken = tasks.Notify.new()
 
-pub fn Schedule.new(mover_count: Size) -> Schedule {
-  Schedule { time: 0, states: List.filled(mover_count, :running(:alarm)) }
+pub fn Schedule.new(mover_count: Size, is_regulated: Bool = false) -> Schedule {
+  Schedule {
+    time: 0,
+    states: List.filled(mover_count, :running(:alarm)),
+    regulator: if is_regulated { Regulator.new() } else { none },
+  }
 }
 
 fn Schedule.now(self) -> Seconds { @time }
@@ -47,6 +54,7 @@ fn Schedule.set_state(edit self, mover: MoverId, state: State) {
   require state.alarm() is not some(time) or time >= @time
 
   @states[mover] = state
+  if state is :finished and edit @regulator is some(rules) { rules.forget(mover) }
   state_changed.wake_all()
 }
 
@@ -62,13 +70,22 @@ fn State.alarm(self) -> Seconds? {
 
 fn Schedule.next_alarm(self) -> Seconds? { @states.filter_map(state => state.alarm()).min() }
 
-// Of the movers whose sections are free, returns the one that has waited longest, or on a tie, the
-// one that's first in the plan.
+// Returns the train that the request has to be kept back for, if there is one.
+fn Schedule.kept_back_for(self, request: Request) -> MoverId? {
+  (try @regulator).shut_in_by(try request.course)
+}
+
+fn Schedule.may_go(self, request: Request) -> Bool {
+  Line.can_grant(request.run) and @kept_back_for(request) is none
+}
+
+// Of the movers that may go, returns the one that has waited longest, or on a tie, the one that's
+// first in the plan.
 fn Schedule.next_turn(self) -> MoverId? {
   var best: MoverId? = none, best_since = Int.max_value()
   for mover, state in @states {
     :waiting(some(request), _) = state else continue
-    if request.since < best_since and Line.can_grant(request.run) {
+    if request.since < best_since and @may_go(request) {
       best = mover
       best_since = request.since
     }
@@ -82,13 +99,22 @@ fn Schedule.wake(edit self, mover: MoverId, reason: Wake) {
   mover_woken.derive(mover).wake_all()
 }
 
+fn Schedule.give_turn(edit self, mover: MoverId) {
+  if @states[mover] is :waiting(some(Request { course: some(move), .. }), _)
+      and edit @regulator is some(rules) {
+    rules.allow(move)
+  }
+
+  @wake(mover, :turn)
+}
+
 // Wakes whoever goes next, moving the clock on if need be. Returns false once all have finished.
 fn Schedule.wake_next(edit self) -> Bool {
   next_alarm = @next_alarm()
 
   // Alarms go first, so that everyone who acts at this time has asked before any turn is given.
   if next_alarm != @time and @next_turn() is some(mover) {
-    @wake(mover, :turn)
+    @give_turn(mover)
   } else if next_alarm is some(time) {
     @time = time
     for mover in 0..@states.size {
@@ -146,6 +172,11 @@ pub fn sleep_until(mover: MoverId, time: Seconds) { _ = wait(mover, none, time) 
 pub fn sleep(mover: MoverId, duration: Seconds) { sleep_until(mover, Dispatch.now() + duration) }
 
 // Waits until it's this mover's turn to reserve the run, or else until `give_up_at`.
-pub fn wait_for_turn(mover: MoverId, run: Run, give_up_at: Seconds? = none) -> Wake {
-  wait(mover, Request { run, since: Dispatch.now() }, give_up_at)
+pub fn wait_for_turn(
+  mover: MoverId,
+  run: Run,
+  give_up_at: Seconds? = none,
+  course: Course? = none,
+) -> Wake {
+  wait(mover, Request { run, since: Dispatch.now(), course }, give_up_at)
 }

@@ -1,7 +1,8 @@
 // An engineering train's task.
 import ./outcome { Journal, Outcome }
-import ./plan { Metres, Plan, Speed, Train }
+import ./plan { Metres, Plan, Speed, Stop, Train }
 import ./possession { Line, MoverId }
+import ./regulator { Course }
 import ./run { Run, Section }
 import ./schedule { Dispatch, Seconds }
 
@@ -48,6 +49,7 @@ pub fn run_train(id: MoverId, train: Train, plan: Plan) -> Outcome {
   claim result.journal.holds.map(hold => hold.run) == Line.reserve.calls.map(call => call.args.run)
   claim schedule.is_now(result.ended_at)
 
+  reaches = reaches_from_each(train.route)
   var journal = Journal {}, position: Section? = none
   for done, stop in train.route {
     invariant holds_only_latest() and taken().last() == position
@@ -62,7 +64,8 @@ pub fn run_train(id: MoverId, train: Train, plan: Plan) -> Outcome {
       invariant journal.holds.map(hold => hold.run) == Line.reserve.calls.map(call => call.args.run)
 
       next = next_section(position, stop.section)
-      if journal.wait_for_turn(id, Run.single(next)) is :deadlock {
+      course = Course { train: id, at: next, reach: reaches[done].stretched_to(next) }
+      if journal.wait_for_turn(id, Run.single(next), course: course) is :deadlock {
         return Outcome { ending: :stuck, ended_at: Dispatch.now(), journal }
       }
 
@@ -80,6 +83,16 @@ pub fn run_train(id: MoverId, train: Train, plan: Plan) -> Outcome {
   Line.leave(id)
   journal.end_hold()
   Outcome { ending: :completed, ended_at: Dispatch.now(), journal }
+}
+
+// For each stop, returns the sections that the route runs through from there on.
+fn reaches_from_each(route: [Stop]) -> List<Run> {
+  var reaches = route.map(stop => Run.single(stop.section))
+  for at in reverse 1..route.size {
+    reaches[at - 1] = reaches[at].stretched_to(route[at - 1].section)
+  }
+
+  reaches
 }
 
 // `position` is none while the train is outside the possession.
