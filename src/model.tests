@@ -3,6 +3,7 @@ import ./model_way_out { model_shut_in }
 import ./outcome { Ending, Journal, Outcome, Spell }
 import ./plan { Crew, Mover, Plan, Train }
 import ./run { Run }
+import ./schedule { KeptBack }
 
 // A run that a mover needs, and how long it stays there. A crew has one leg, and a train has one
 // for each section that it enters.
@@ -124,6 +125,23 @@ fn Actor.sections_from(self, first_leg: Int) -> List<Int> {
   @legs[first_leg..].map(leg => Int(leg.run.first))
 }
 
+// Judges one second, once its moves are over.
+fn note_kept_back(edit actors: List<Actor>, now: Int) {
+  for id in 0..actors.size {
+    if not wants_free_run(actors[id], actors, now) { continue }
+    for_train = would_shut_in(id, actors) else panic("it would have gone")
+
+    edit spells = actors[id].journal.kept_back
+    var from = now
+    if spells.last() is some(last) and last.until == now and last.for_train == for_train {
+      from = last.from
+      _ = spells.pop()
+    }
+
+    spells.push(KeptBack { for_train, from, until: now + 1 })
+  }
+}
+
 fn first_to_go(actors: [Actor], now: Int, is_regulated: Bool) -> Int? {
   var ready = List<Int>()
   for id, actor in actors {
@@ -151,6 +169,7 @@ pub fn model_outcomes(plan: Plan, is_regulated: Bool) -> List<Outcome> {
     }
 
     if not has_more { break }
+    note_kept_back(edit actors, now)
     now += 1
   }
 

@@ -2,7 +2,7 @@
 import ./possession { MoverId }
 import ./regulator { Course }
 import ./run { Run }
-import ./schedule { Dispatch, Seconds, Wake }
+import ./schedule { Dispatch, KeptBack, Seconds, Wake }
 
 // A time for which a run was held or waited for. `until` is none if a deadlock means it never ends.
 pub data Spell { run: Run, from: Seconds, until: Seconds? }
@@ -15,7 +15,12 @@ pub type Ending =
   | abandoned(Stage, at: Seconds)  // Only a crew is abandoned.
   | stuck                          // Only a train is left in a deadlock.
 
-pub data Journal { waits: List<Spell> = [], holds: List<Spell> = [] }
+// Each list is in order of time, and each spell in `kept_back` is a part of one of the waits.
+pub data Journal {
+  waits: List<Spell> = [],
+  holds: List<Spell> = [],
+  kept_back: List<KeptBack> = [],
+}
 
 // `ended_at` is when the site was closed, the train left, or the deadlock was found.
 pub data Outcome { ending: Ending, ended_at: Seconds, journal: Journal }
@@ -31,7 +36,11 @@ pub fn Journal.wait_for_turn(
   from = Dispatch.now()
   reason = schedule.wait_for_turn(mover, run, give_up_at, course)
   until = if reason is :deadlock { none } else { some(Dispatch.now()) }
-  if until != from { @waits.push(Spell { run, from, until }) }
+  if until != from {
+    @waits.push(Spell { run, from, until })
+    @kept_back.append(Dispatch.take_kept_back(mover))
+  }
+
   reason
 }
 

@@ -2,9 +2,10 @@ import ./builders { crew_at, plan_of, sections, train_via }
 import ./inspector { Account, Inspector }
 import ./model { model_outcomes }
 import ./outcome { Ending, Spell }
-import ./plan { Mover }
+import ./plan { Crew, Mover }
 import ./run { Run }
 import ./samples { Sample, busy_plan, sample_plan }
+import ./schedule { KeptBack }
 
 fn Night.endings(self) -> List<(Ending, Int)> {
   @outcomes.map(outcome => (outcome.ending, Int(outcome.ended_at)))
@@ -133,6 +134,27 @@ test "a regulated train stops just short of where an oncoming one turns, until i
   night = rehearse(plan_of(movers), is_regulated: true)
   expect night.outcomes[0].journal.holds[3] == spell(2, 30, 40)
   expect night.outcomes[1].journal.waits == [spell(2, 10, 40)]
+}
+
+// The first train holds section 1 from 90s to 100s, on its way back out.
+fn kept_back_beside(other: Mover) -> List<(Int, Int, Int)> {
+  movers = [train_via([(1, 0), (3, 50), (1, 0)], 0), train_via([(1, 0), (5, 0)], 15), other]
+  spells: [KeptBack] = rehearse(plan_of(movers), is_regulated: true).outcomes[1].journal.kept_back
+  spells.map(kept => (Int(kept.for_train), Int(kept.from), Int(kept.until)))
+}
+
+test "time kept back is one spell while the same train is named, though that train moves" {
+  expect kept_back_beside(crew_at(sections(5, 5), 17)) == [(0, 15, 90)]
+}
+
+test "a crew that holds the section for no time doesn't break a spell of being kept back" {
+  idle = Crew { site: sections(1, 1), setup: 0, work: 0, clearing: 0 }
+  expect kept_back_beside(Mover { name: "C", start: 40, job: :crew(idle) }) == [(0, 15, 90)]
+}
+
+test "a train that comes and goes is named while it's the first that would be shut in" {
+  expect kept_back_beside(train_via([(1, 0), (2, 0), (1, 0)], 30))
+    == [(0, 15, 30), (2, 40, 50), (0, 60, 90)]
 }
 
 test "in any order of the tasks, a night goes as the plain model says" (sample: Sample) {

@@ -11,7 +11,14 @@ import ./run { Run }
 // A length of time, or a time that's counted from the start of the possession.
 pub type Seconds = Int where 0 <= it
 
-pub shared port Dispatch = Schedule { now, set_state, wake_reason, is_quiet, wake_next }
+pub shared port Dispatch = Schedule {
+  now,
+  set_state,
+  wake_reason,
+  take_kept_back,
+  is_quiet,
+  wake_next,
+}
 
 pub type Wake =
   | alarm     // The time that the mover named has come.
@@ -21,10 +28,17 @@ pub type Wake =
 // Only a train has a `course`, which is the one that it would be on once it had taken the run.
 pub data Request { run: Run, since: Seconds, course: Course? }
 
+// A time for which a train's next section was free, but taking it would have shut in `for_train`.
+pub data KeptBack { for_train: MoverId, from: Seconds, until: Seconds }
+
 pub type State = running(Wake) | waiting(request: Request?, alarm: Seconds?) | finished
 
-// There's a `regulator` only on a night when trains are kept back.
-pub type Schedule { time: Seconds, states: List<State>, regulator: Regulator? }
+pub type Schedule {
+  time: Seconds,
+  states: List<State>,
+  regulator: Regulator?,            // There's one only on a night when trains are kept back.
+  kept_back: List<List<KeptBack>>,  // Each mover's, in the wait that it's in now.
+}
   // The clock never passes an alarm.
   claim every state in @states {
     if state.alarm() is some(alarm) { alarm >= @time }
@@ -45,6 +59,7 @@ pub fn Schedule.new(mover_count: Size, is_regulated: Bool = false) -> Schedule {
     time: 0,
     states: List.filled(mover_count, :running(:alarm)),
     regulator: if is_regulated { Regulator.new() } else { none },
+    kept_back: List.filled(mover_count, []),
   }
 }
 
@@ -60,6 +75,10 @@ fn Schedule.set_state(edit self, mover: MoverId, state: State) {
 
 fn Schedule.wake_reason(self, mover: MoverId) -> Wake? {
   if @states[mover] is :running(reason) { reason } else { none }
+}
+
+fn Schedule.take_kept_back(edit self, mover: MoverId) -> List<KeptBack> {
+  replace(edit @kept_back[mover], [])
 }
 
 fn Schedule.is_quiet(self) -> Bool { not @states.any(state => state is :running(_)) }
@@ -94,6 +113,28 @@ fn Schedule.next_turn(self) -> MoverId? {
   best
 }
 
+// Notes who's kept back from now until the clock's next time. This second's moves have to be over.
+fn Schedule.note_kept_back(edit self, until: Seconds) {
+  if @regulator is none or until == @time { return }
+  for mover in 0..@states.size {
+    :waiting(some(request), _) = @states[mover] else continue
+    if not Line.can_grant(request.run) { continue }
+
+    for_train = @kept_back_for(request) else panic("whoever may go has gone")
+    add_or_lengthen(edit @kept_back[mover], KeptBack { for_train, from: @time, until })
+  }
+}
+
+fn add_or_lengthen(edit spells: List<KeptBack>, next: KeptBack) {
+  if edit spells.last() is some(last)
+      and last.for_train == next.for_train
+      and last.until == next.from {
+    last.until = next.until
+  } else {
+    spells.push(next)
+  }
+}
+
 fn Schedule.wake(edit self, mover: MoverId, reason: Wake) {
   @states[mover] = :running(reason)
   mover_woken.derive(mover).wake_all()
@@ -116,6 +157,7 @@ fn Schedule.wake_next(edit self) -> Bool {
   if next_alarm != @time and @next_turn() is some(mover) {
     @give_turn(mover)
   } else if next_alarm is some(time) {
+    @note_kept_back(until: time)
     @time = time
     for mover in 0..@states.size {
       if @states[mover].alarm() == time { @wake(mover, :alarm) }
