@@ -1,8 +1,8 @@
-// Explains a wait by the holds that were in its way.
-import ./outcome { Outcome, Spell }
+// Explains a wait by the holds that were in its way, and by the times when it was kept back.
+import ./outcome { Journal, Outcome, Spell }
 import ./possession { MoverId }
 import ./run { Run }
-import ./schedule { Seconds }
+import ./schedule { KeptBack, Seconds }
 
 // A mover's hold, or as the cause of a delay, the part of it that was in the way.
 pub data Hold { holder: MoverId, spell: Spell }
@@ -75,6 +75,12 @@ pub fn History.causes(self, wait: Spell) -> List<Hold> {
 
   causes.sort_by_int(cause => cause.spell.from)
   causes
+}
+
+// Returns the parts of one of the journal's waits when the section was free, in order of time.
+pub fn kept_back_during(journal: Journal, wait: Spell) -> [KeptBack] {
+  later = journal.kept_back[journal.kept_back.partition_point(kept => kept.from < wait.from)..]
+  later[..later.partition_point(kept => not ends_by(wait, kept.from))]
 }
 
 fn ends_by(spell: Spell, time: Seconds) -> Bool { spell.until is some(until) and until <= time }

@@ -32,6 +32,15 @@ test "every second of a busy night's waits is put down to those in the way" (see
   expect_waits_explained(rehearse(busy_plan(seed)).outcomes)
 }
 
+test "on a regulated night, a wait is put down to holders or to being kept back" (
+  sample: Sample,
+  seed: u32,
+) {
+  for generated in [sample_plan(sample), busy_plan(seed)] {
+    expect_waits_explained(rehearse(generated, is_regulated: true).outcomes)
+  }
+}
+
 fn expect_waits_explained(outcomes: [Outcome]) {
   history = History.new(outcomes)
   horizon = (outcomes.map(outcome => Int(outcome.ended_at)).max() else 0) + 2
@@ -55,8 +64,12 @@ fn expect_waits_explained(outcomes: [Outcome]) {
       in_the_way = wait.cells(horizon).filter(cell => holders.has(cell))
       expect blamed.sorted() == in_the_way.map(cell => (cell, holders[cell]))
 
+      kept_back = kept_back_during(outcome.journal, wait)
+      expect kept_back.all(kept => wait.from <= kept.from < kept.until <= (wait.until else horizon))
       for time in wait.from..(wait.until else horizon) {
-        expect in_the_way.any(cell => cell.1 == time)
+        is_held = in_the_way.any(cell => cell.1 == time)
+        expect kept_back.count(kept => kept.from <= time < kept.until)
+          == if is_held { 0 } else { 1 }
       }
     }
   }

@@ -1,7 +1,7 @@
 // The report for the planner: the handback, the overruns, and then each mover's night.
-import ./delays { History }
+import ./delays { History, kept_back_during }
 import ./notation { show_duration, show_run, show_time }
-import ./outcome { Outcome, Spell, Stage }
+import ./outcome { Journal, Outcome, Spell, Stage }
 import ./plan { Mover, Plan, Window }
 import ./rehearsal { Night }
 import ./schedule { Seconds }
@@ -23,7 +23,9 @@ pub fn report(plan: Plan, night: Night) -> Text {
 
     edit details = if mover.job is :crew(_) { sites } else { trains }
     details.add("  {describe_night(plan.window, mover, outcome)}\n")
-    for wait in outcome.journal.waits { details.add(explain_wait(plan, history, wait)) }
+    for wait in outcome.journal.waits {
+      details.add(explain_wait(plan, history, outcome.journal, wait))
+    }
   }
 
   var text = "{headline(plan.window, night)}\n"
@@ -104,20 +106,28 @@ fn describe_night(window: Window, mover: Mover, outcome: Outcome) -> Text {
   "{title(mover)}: {events.join(", ")}"
 }
 
-fn explain_wait(plan: Plan, history: History, wait: Spell) -> Text {
-  length = if wait.until is some(until) { show_duration(until - wait.from) } else { "in vain" }
-  var text = "    waits {length} for {show_run(wait.run)}\n"
+fn explain_wait(plan: Plan, history: History, journal: Journal, wait: Spell) -> Text {
+  var lines = List<(Seconds, Text)>()
   for cause in history.causes(wait) {
     spell = cause.spell
-    from = clock(plan.window, spell.from)
-    span = if spell.until is some(until) {
-      "{from} to {clock(plan.window, until)}"
-    } else {
-      "{from} onward"
-    }
-
-    text.add("      {span}: {title(plan.movers[cause.holder])} holds {show_run(spell.run)}\n")
+    span = describe_span(plan.window, spell.from, spell.until)
+    holder = title(plan.movers[cause.holder])
+    lines.push((spell.from, "      {span}: {holder} holds {show_run(spell.run)}\n"))
   }
 
+  for kept in kept_back_during(journal, wait) {
+    span = describe_span(plan.window, kept.from, kept.until)
+    lines.push((kept.from, "      {span}: kept back for {title(plan.movers[kept.for_train])}\n"))
+  }
+
+  lines.sort_by_int(((from, _)) => from)
+  length = if wait.until is some(until) { show_duration(until - wait.from) } else { "in vain" }
+  var text = "    waits {length} for {show_run(wait.run)}\n"
+  for (_, line) in lines { text.add(line) }
   text
+}
+
+fn describe_span(window: Window, from: Seconds, until: Seconds?) -> Text {
+  end = until else return "{clock(window, from)} onward"
+  "{clock(window, from)} to {clock(window, end)}"
 }

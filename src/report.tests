@@ -9,9 +9,9 @@ const track = """
   section 3 length=100m
   """
 
-fn report_on(movers: Str) -> Text {
+fn report_on(movers: Str, is_regulated: Bool = false) -> Text {
   parsed = parse_plan("{track}\n{movers}")
-  report(parsed, rehearse(parsed))
+  report(parsed, rehearse(parsed, is_regulated))
 }
 
 test "a late night lists each overrun, and who caused each delay" {
@@ -163,4 +163,21 @@ test "a wait names every holder, in order of time and then of section" {
             23:50:00 to 00:00:00: crew D holds sections 2-3
 
       """)
+}
+
+test "the seconds when a train was kept back come in time order among its section's holders" {
+  movers = """
+    train Down route=3(10min),1 speed=6km/h
+    train Up route=1,3 speed=6km/h
+    crew A site=1 start=23:35 setup=1min work=1min clear=1min
+    """
+  expect report_on(movers, is_regulated: true).ends_with("""
+      train Up: enters at 23:43:00, leaves at 23:46:00
+        waits 13min for section 1
+          23:30:00 to 23:35:00: kept back for train Down
+          23:35:00 to 23:38:00: crew A holds section 1
+          23:38:00 to 23:42:00: kept back for train Down
+          23:42:00 to 23:43:00: train Down holds section 1
+
+    """)
 }
