@@ -32,6 +32,7 @@ pub fn report(plan: Plan, night: Night) -> Text {
   for (heading, lines) in [
     ("Overruns", overruns),
     ("Abandoned", abandoned),
+    ("Kept back", list_kept_back(plan, night)),
     ("Sites", sites),
     ("Trains", trains),
   ] {
@@ -85,6 +86,34 @@ table describe_stage(stage: Stage) -> Str {
   :work       => "with its work unfinished"
 }
 
+// Lists the waits in which a train was kept back, by when they began and then in the plan's order.
+fn list_kept_back(plan: Plan, night: Night) -> Text {
+  var lines = List<(Seconds, Text)>()
+  for id, mover in plan.movers {
+    journal = night.outcomes[id].journal
+    for wait in journal.waits {
+      var names = List<Text>()
+      for kept in kept_back_during(journal, wait) {
+        names.push_unique(title(plan.movers[kept.for_train]))
+      }
+
+      if names.is_empty() { continue }
+      place = describe_place(journal, wait)
+      span = describe_span(plan.window, wait.from, wait.until)
+      lines.push((wait.from, "  {title(mover)}: {place} from {span}, for {names.join(", ")}\n"))
+    }
+  }
+
+  in_time_order(lines)
+}
+
+// Says where a train stood during one of its waits.
+fn describe_place(journal: Journal, wait: Spell) -> Text {
+  earlier = journal.holds[..journal.holds.partition_point(hold => hold.from < wait.from)]
+  hold = earlier.last() else return "outside {show_run(wait.run)}"
+  "in {show_run(hold.run)}"
+}
+
 fn describe_night(window: Window, mover: Mover, outcome: Outcome) -> Text {
   var events = List<Text>()
   entered_at = outcome.journal.holds.first().map(hold => clock(window, hold.from))
@@ -120,9 +149,14 @@ fn explain_wait(plan: Plan, history: History, journal: Journal, wait: Spell) -> 
     lines.push((kept.from, "      {span}: kept back for {title(plan.movers[kept.for_train])}\n"))
   }
 
-  lines.sort_by_int(((from, _)) => from)
   length = if wait.until is some(until) { show_duration(until - wait.from) } else { "in vain" }
-  var text = "    waits {length} for {show_run(wait.run)}\n"
+  "    waits {length} for {show_run(wait.run)}\n" + in_time_order(lines)
+}
+
+// Joins the lines. Those that have the same time keep their order.
+fn in_time_order(take lines: List<(Seconds, Text)>) -> Text {
+  lines.sort_by_int(((time, _)) => time)
+  var text = ""
   for (_, line) in lines { text.add(line) }
   text
 }

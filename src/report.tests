@@ -181,3 +181,39 @@ test "the seconds when a train was kept back come in time order among its sectio
 
     """)
 }
+
+test "the kept-back list goes by when each wait began, and then by the plan's order" {
+  movers = """
+    train Down route=3(10min),1 speed=6km/h
+    train Late route=1,3 speed=6km/h start=23:32
+    train Second route=1,3 speed=6km/h start=23:31
+    train First route=1,3 speed=6km/h start=23:31
+    crew A site=3 start=23:31 setup=1min work=1min clear=1min abandon=23:35
+    """
+  expect report_on(movers, is_regulated: true).contains("""
+    Abandoned
+      crew A: at 23:35:00, while waiting for its site
+
+    Kept back
+      train Second: outside section 1 from 23:31:00 to 23:43:00, for train Down
+      train First: outside section 1 from 23:31:00 to 23:44:00, for train Down
+      train Late: outside section 1 from 23:32:00 to 23:45:00, for train Down
+
+    Sites
+    """)
+}
+
+test "a train that's kept back twice is listed twice, each time with where it stood" {
+  movers = """
+    train Shunter route=1,2(5min),1 speed=6km/h
+    train Through route=1,3 speed=6km/h start=23:32
+    train Trolley route=3(20min),2,3 speed=6km/h
+    """
+  expect report_on(movers, is_regulated: true).contains("""
+    Kept back
+      train Through: outside section 1 from 23:32:00 to 23:38:00, for train Shunter
+      train Through: in section 1 from 23:39:00 to 23:52:00, for train Trolley
+
+    Trains
+    """)
+}
