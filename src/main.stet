@@ -1,4 +1,4 @@
-// rehearse [PLAN]
+// rehearse [--regulate] [PLAN]
 //
 // Reads a plan from the named file, or from standard input if there's none, and prints the report.
 import cli
@@ -11,7 +11,10 @@ import ./verdict
 
 // Rehearses a night's possession, and predicts its handback, overruns and delays.
 // Exits with 0 if the handback is on time, and with 1 if it's late or never comes.
+// With --regulate, a train moves only if all the trains inside could then leave one at a time.
+// That test is cautious: it may keep back a train that would have got through.
 data Options {
+  regulate: Bool,   // keep trains back, so that the night can't deadlock
   plan: cli.File?,  // the plan, which is read from standard input if it's left out
 }
 
@@ -34,11 +37,11 @@ fn report_error(exit_code: u8, message: Str) -> u8 {
 
 fn main() -> u8 {
   // The plan that was read is the one that's rehearsed, and one that's refused gets no verdict.
-  claim after plan_file.parse_plan returned parsed { rehearsal.rehearse(parsed) called }
+  claim after plan_file.parse_plan returned parsed { rehearsal.rehearse(parsed, _) called }
   claim if read_input failed _ or plan_file.parse_plan failed _ { result == 2 }
 
   // Unless the report is lost, the exit code says whether every site and train is clear in time.
-  claim every rehearsal.rehearse(rehearsed) returned night {
+  claim every rehearsal.rehearse(rehearsed, _) returned night {
     is_clear = night.outcomes.all(outcome => verdict.is_clear_by(outcome, rehearsed.window.due))
     result == if io.with_stdout failed _ { 3 } else if is_clear { 0 } else { 1 }
   }
@@ -50,7 +53,7 @@ fn main() -> u8 {
     return report_error(exit_bad_input, "{place}{e.message}")
   }
 
-  night = rehearsal.rehearse(plan)
+  night = rehearsal.rehearse(plan, is_regulated: options.regulate)
   io.with_stdout(print => print(report.report(plan, night))) catch e {
     return report_error(exit_output_lost, "the report is incomplete: {e}")
   }

@@ -32,6 +32,8 @@ expect_text err 'no such file or folder'
 
 expect_exit 0 "$PROGRAM" --help
 expect_text out usage
+expect_text out --regulate
+expect_text out cautious
 
 expect_exit 2 "$PROGRAM" --no-such-option
 
