@@ -35,20 +35,28 @@ test "only a handback that's on time exits with 0" with scenarios {
   })
 }
 
-fn expect_as_modelled(generated: Plan) {
-  expected = model_report(generated)
+fn expect_as_modelled(generated: Plan, is_regulated: Bool) {
+  expected = model_report(generated, is_regulated)
   with_tool(() => {
-    expect run_command("", input: write_plan(generated))
+    expect run_command(if is_regulated { "--regulate" } else { "" }, input: write_plan(generated))
       == CommandResult { exit_code: expected.exit_code, stdout: expected.report }
   })
 }
 
 test "a plan gets the model's report and exit code" (sample: Sample) with scenarios {
-  expect_as_modelled(sample_plan(sample))
+  expect_as_modelled(sample_plan(sample), is_regulated: false)
 }
 
 test "a busy night gets the model's report and exit code" (seed: u32) with scenarios {
-  expect_as_modelled(busy_plan(seed))
+  expect_as_modelled(busy_plan(seed), is_regulated: false)
+}
+
+test "a regulated plan gets the model's report and exit code" (sample: Sample) with scenarios {
+  expect_as_modelled(sample_plan(sample), is_regulated: true)
+}
+
+test "a busy regulated night gets the model's report and exit code" (seed: u32) with scenarios {
+  expect_as_modelled(busy_plan(seed), is_regulated: true)
 }
 
 fn refused(message: Str) -> CommandResult {

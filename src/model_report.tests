@@ -4,18 +4,19 @@ import ./model { model_outcomes }
 import ./outcome { Outcome, Spell }
 import ./plan { Mover, Plan }
 import ./run { Run }
+import ./schedule { KeptBack }
 
 pub data Expected { exit_code: u8, report: Text }
 
-pub fn model_report(plan: Plan) -> Expected {
-  outcomes = model_outcomes(plan, is_regulated: false)
+pub fn model_report(plan: Plan, is_regulated: Bool) -> Expected {
+  outcomes = model_outcomes(plan, is_regulated)
   var overruns = "", abandoned = "", sites = "", trains = ""
   for id, mover in plan.movers {
     outcome = outcomes[id]
     overruns += overrun_line(plan, mover, outcome)
     abandoned += abandoned_line(plan, mover, outcome)
 
-    waits = outcome.journal.waits.map(wait => wait_lines(plan, outcomes, wait)).join("")
+    waits = outcome.journal.waits.map(wait => wait_lines(plan, outcomes, id, wait)).join("")
     match mover.job {
       :crew(crew) => sites += crew_line(plan, mover, crew.site, outcome) + waits
       :train(_) => trains += train_line(plan, mover, outcome) + waits
@@ -25,6 +26,7 @@ pub fn model_report(plan: Plan) -> Expected {
   report = headline(plan, outcomes)
     + part("Overruns", overruns)
     + part("Abandoned", abandoned)
+    + part("Kept back", kept_back_lines(plan, outcomes))
     + part("Sites", sites)
     + part("Trains", trains)
   Expected { exit_code: if overruns == "" { 0 } else { 1 }, report }
@@ -90,10 +92,37 @@ fn where_stuck(outcome: Outcome) -> Text {
   "never leaves {place(hold.run)}"
 }
 
+fn kept_back_in(outcome: Outcome, wait: Spell) -> List<KeptBack> {
+  outcome.journal.kept_back.filter(kept => wait.from <= kept.from < (wait.until else never_ends))
+}
+
+fn kept_back_lines(plan: Plan, outcomes: [Outcome]) -> Text {
+  var lines = List<(Int, Int, Text)>()
+  for id, outcome in outcomes {
+    for wait in outcome.journal.waits {
+      names = kept_back_in(outcome, wait).map(kept => "train {plan.movers[kept.for_train].name}")
+      if names.is_empty() { continue }
+
+      until = wait.until else panic("a regulated wait ends")
+      stood = match outcome.journal.holds.first_where(hold => hold.until == until) {
+        some(hold) => "in {place(hold.run)}"
+        none => "outside {place(wait.run)}"
+      }
+
+      times = "from {clock(plan, wait.from)} to {clock(plan, until)}"
+      trains = Set.of(names).keys().join(", ")
+      line = "  train {plan.movers[id].name}: {stood} {times}, for {trains}\n"
+      lines.push((wait.from, id, line))
+    }
+  }
+
+  lines.sorted().map(line => line.2).join("")
+}
+
 const never_ends = Int.max_value()
 
 // Tries every hold of every mover against the wait.
-fn wait_lines(plan: Plan, outcomes: [Outcome], wait: Spell) -> Text {
+fn wait_lines(plan: Plan, outcomes: [Outcome], waiter: Int, wait: Spell) -> Text {
   var causes = List<(Int, Int, Text)>()
   for id, mover in plan.movers {
     holder = if mover.job is :crew(_) { "crew {mover.name}" } else { "train {mover.name}" }
@@ -109,11 +138,17 @@ fn wait_lines(plan: Plan, outcomes: [Outcome], wait: Spell) -> Text {
     }
   }
 
+  for kept in kept_back_in(outcomes[waiter], wait) {
+    times = "{clock(plan, kept.from)} to {clock(plan, kept.until)}"
+    line = "      {times}: kept back for train {plan.movers[kept.for_train].name}\n"
+    causes.push((kept.from, wait.run.first, line))
+  }
+
   length = wait.until.map(until => span(until - wait.from)) else "in vain"
   "    waits {length} for {place(wait.run)}\n" + causes.sorted().map(cause => cause.2).join("")
 }
 
-// A generated night is far shorter than an hour, so these two leave out days and hours.
+// A generated night is far shorter than a day, so this leaves out days.
 pub fn clock(plan: Plan, elapsed: Int) -> Text {
   time = plan.window.from + elapsed
   "{(time / 3600 % 24).zero_pad(2)}:{(time / 60 % 60).zero_pad(2)}:{(time % 60).zero_pad(2)}"
@@ -121,7 +156,9 @@ pub fn clock(plan: Plan, elapsed: Int) -> Text {
 
 fn span(seconds: Int) -> Text {
   if seconds < 60 { return "{seconds}s" }
-  if seconds % 60 == 0 { "{seconds / 60}min" } else { "{seconds / 60}min {seconds % 60}s" }
+  (size, unit) = if seconds < 3600 { (60, "min") } else { (3600, "h") }
+  whole = "{seconds / size}{unit}"
+  if seconds % size == 0 { whole } else { "{whole} {span(seconds % size)}" }
 }
 
 fn place(run: Run) -> Text {
