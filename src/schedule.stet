@@ -94,13 +94,27 @@ fn Schedule.kept_back_for(self, request: Request) -> MoverId? {
   (try @regulator).shut_in_by(try request.course)
 }
 
+// A crew's request always passes, and so does any request on a night that isn't regulated.
+spec fn Schedule.leaves_way_out(self, request: Request) -> Bool {
+  @regulator is not some(rules) or request.course is not some(move) or rules.leaves_way_out(move)
+}
+
+spec fn Schedule.may_have_turn(self, mover: MoverId) -> Bool {
+  mover < @states.size and @states[mover] is :waiting(some(request), _) and @leaves_way_out(request)
+}
+
 fn Schedule.may_go(self, request: Request) -> Bool {
+  // Nothing holds a mover up but a section that's held, or a move that would leave no way out.
+  claim result == (Line.can_grant(request.run) returned true and @leaves_way_out(request))
+
   Line.can_grant(request.run) and @kept_back_for(request) is none
 }
 
 // Of the movers that may go, returns the one that has waited longest, or on a tie, the one that's
 // first in the plan.
 fn Schedule.next_turn(self) -> MoverId? {
+  claim if result is some(mover) { @may_have_turn(mover) }
+
   var best: MoverId? = none, best_since = Int.max_value()
   for mover, state in @states {
     :waiting(some(request), _) = state else continue
@@ -141,6 +155,8 @@ fn Schedule.wake(edit self, mover: MoverId, reason: Wake) {
 }
 
 fn Schedule.give_turn(edit self, mover: MoverId) {
+  proved require @may_have_turn(mover)
+
   if @states[mover] is :waiting(some(Request { course: some(move), .. }), _)
       and edit @regulator is some(rules) {
     rules.allow(move)

@@ -85,10 +85,23 @@ pub fn run_train(id: MoverId, train: Train, plan: Plan) -> Outcome {
   Outcome { ending: :completed, ended_at: Dispatch.now(), journal }
 }
 
+// The run goes from the lowest of the stops to the highest.
+spec fn spans(run: Run, stops: [Stop]) -> Bool {
+  stops.all(stop => run.first <= stop.section <= run.last)
+    and stops.any(stop => stop.section == run.first)
+    and stops.any(stop => stop.section == run.last)
+}
+
 // For each stop, returns the sections that the route runs through from there on.
 fn reaches_from_each(route: [Stop]) -> List<Run> {
+  claim result.size == route.size
+  claim every at, reach in result { spans(reach, route[at..]) }
+
   var reaches = route.map(stop => Run.single(stop.section))
   for at in reverse 1..route.size {
+    invariant reaches.size == route.size
+    invariant every later in max(at - 1, 0)..route.size { spans(reaches[later], route[later..]) }
+
     reaches[at - 1] = reaches[at].stretched_to(route[at - 1].section)
   }
 
