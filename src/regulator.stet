@@ -90,6 +90,8 @@ pub fn Regulator.forget(edit self, train: MoverId) {
 
   proof way_out_means_none_face(@inside)
   @inside.retain(course => course.train != train)
+
+  // No two of the trains faced each other before, so no two of those that remain do.
   proof way_out_means_none_face(@inside)
 }
 

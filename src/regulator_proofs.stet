@@ -44,8 +44,6 @@ proof fn facing_trains_stay(a: Course, b: Course, inside: [Course]) {
         and not has_way_out(inside.without(turn))
     }
   } by {
-    prove first != a and first != b
-    prove inside.without(turn).has(a) and inside.without(turn).has(b)
     facing_trains_stay(a, b, inside.without(turn))
   }
 }
@@ -109,6 +107,7 @@ proof fn only_the_mover_can_face(inside: [Course], move: Course) {
     facing_trains_stay(other, move, after_move(inside, move))
   }
 
+  // The others haven't moved, and no two of them faced each other before.
   way_out_means_none_face(inside)
   way_out_means_none_face(after_move(inside, move))
 }
