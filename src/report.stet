@@ -4,7 +4,7 @@ import ./notation { show_duration, show_run, show_time }
 import ./outcome { Journal, Outcome, Spell, Stage }
 import ./plan { Mover, Plan, Window }
 import ./rehearsal { Night }
-import ./schedule { Seconds }
+import ./schedule { KeptBack, Seconds }
 import ./verdict { Overrun, lateness }
 
 pub fn report(plan: Plan, night: Night) -> Text {
@@ -104,7 +104,7 @@ fn list_kept_back(plan: Plan, night: Night) -> Text {
     }
   }
 
-  in_time_order(lines)
+  lines.sorted_by(((from, _)) => from).map(((_, line)) => line).join("")
 }
 
 // Says where a train stood during one of its waits.
@@ -136,29 +136,29 @@ fn describe_night(window: Window, mover: Mover, outcome: Outcome) -> Text {
 }
 
 fn explain_wait(plan: Plan, history: History, journal: Journal, wait: Spell) -> Text {
-  var lines = List<(Seconds, Text)>()
+  length = if wait.until is some(until) { show_duration(until - wait.from) } else { "in vain" }
+  var text = "    waits {length} for {show_run(wait.run)}\n"
+
+  // The holds and the times kept back are each in order already, and are merged.
+  var kept_back = kept_back_during(journal, wait)
   for cause in history.causes(wait) {
     spell = cause.spell
+    while kept_back is [kept, ..] and kept.from < spell.from {
+      text.add(explain_kept_back(plan, kept))
+      kept_back = kept_back[1..]
+    }
+
     span = describe_span(plan.window, spell.from, spell.until)
-    holder = title(plan.movers[cause.holder])
-    lines.push((spell.from, "      {span}: {holder} holds {show_run(spell.run)}\n"))
+    text.add("      {span}: {title(plan.movers[cause.holder])} holds {show_run(spell.run)}\n")
   }
 
-  for kept in kept_back_during(journal, wait) {
-    span = describe_span(plan.window, kept.from, kept.until)
-    lines.push((kept.from, "      {span}: kept back for {title(plan.movers[kept.for_train])}\n"))
-  }
-
-  length = if wait.until is some(until) { show_duration(until - wait.from) } else { "in vain" }
-  "    waits {length} for {show_run(wait.run)}\n" + in_time_order(lines)
+  for kept in kept_back { text.add(explain_kept_back(plan, kept)) }
+  text
 }
 
-// Joins the lines. Those that have the same time keep their order.
-fn in_time_order(take lines: List<(Seconds, Text)>) -> Text {
-  lines.sort_by_int(((time, _)) => time)
-  var text = ""
-  for (_, line) in lines { text.add(line) }
-  text
+fn explain_kept_back(plan: Plan, kept: KeptBack) -> Text {
+  span = describe_span(plan.window, kept.from, kept.until)
+  "      {span}: kept back for {title(plan.movers[kept.for_train])}\n"
 }
 
 fn describe_span(window: Window, from: Seconds, until: Seconds?) -> Text {
