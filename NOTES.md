@@ -1,7 +1,7 @@
 # Notes
 
 ## Open questions about the spec
-None. The owner has settled the earlier ones, and the answers are among the rules below.
+- **Should `Kept back` list a train that only has to give way?** A train can be kept back from a section that a later mover then takes in the same second. If the section is never left free, that wait has no "kept back" line, so it isn't listed. Yet letting that train go first would deadlock the night, and the person in charge can only tell that from the times under `Trains`.
 
 ## Rules that must always hold
 1. No section is ever held by two movers at once.

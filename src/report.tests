@@ -217,3 +217,22 @@ test "a train that's kept back twice is listed twice, each time with where it st
     Trains
     """)
 }
+
+test "a train that gives way, for a section that's taken in that same second, isn't listed" {
+  movers = """
+    crew A site=3 setup=1min work=8min clear=1min
+    train Down route=3,1 speed=6km/h
+    train Up route=1,3 speed=6km/h
+    """
+  expect report_on(movers).starts_with("No handback")
+
+  regulated = report_on(movers, is_regulated: true)
+  expect not regulated.contains("Kept back")
+  expect regulated.contains("""
+      train Down: enters at 23:41:00, leaves at 23:44:00
+        waits 11min for section 3
+          23:30:00 to 23:40:00: crew A holds section 3
+          23:40:00 to 23:41:00: train Up holds section 3
+      train Up:
+    """)
+}
