@@ -50,6 +50,31 @@ and prints:
 
 It exits with 0 if the handback is on time, 1 if it's late or trains are deadlocked, 2 if the plan or the command line is wrong, and 3 if the report couldn't be written. If its reader goes away, as after `| head`, it ends quietly with 141.
 
+## Keeping trains back
+
+Trains that meet head-on, or block each other's way back, are deadlocked, and the night has no handback. With `--regulate`, before or after the plan's name, trains are kept back as the person in charge would keep them, and there's always a handback. For these two, on four sections of 500m:
+
+    train Ballast route=1,3(30min),1 speed=30km/h
+    train Tamper route=1,4(10min),1 speed=30km/h start=00:05
+
+`tmp/main --regulate night.plan` prints:
+
+    Handback at 00:52:00, with 1h 8min to spare (due by 02:00:00)
+
+    Kept back
+      train Tamper: outside section 1 from 00:05:00 to 00:35:00, for train Ballast
+
+    Trains
+      train Ballast: enters at 00:00:00, leaves at 00:35:00
+      train Tamper: enters at 00:35:00, leaves at 00:52:00
+        waits 30min for section 1
+          00:05:00 to 00:34:00: kept back for train Ballast
+          00:34:00 to 00:35:00: train Ballast holds section 1
+
+A train enters, or takes its next section, only if that section is free and the move leaves a way out. That means that all the trains inside could then leave one at a time, each running the rest of its route while the others stand still. **The test is cautious: it may keep back a train that would have got through,** since it takes no account of times. Crews are never kept back.
+
+A "kept back" line names the first train along the route that the move would shut in. `Kept back` lists each wait that has such a line, with the times of the whole wait. `outside` gives the section that the train is waiting to enter by, and `in` the one where it stands. A train that gives way to another isn't listed if its section is never left free, so keep to the order of the times under `Trains` too.
+
 ## Writing a plan
 
 The track is one line of numbered sections. Lines and their fields may come in any order, and `#` starts a comment. Lines end with LF or CR LF. Fields in brackets are optional.
@@ -91,6 +116,13 @@ Each proof covers one function or one mover's task. None says that a rehearsal e
 - A crew's task that ends has opened one protection, its own, and closed one, whether or not it was abandoned. The protection is open all the time that it waits, works or clears.
 - A crew reserves only its own site, and spends no time on it unless that was granted.
 
+**Keeping trains back**
+
+These take as given where each train stands and which sections it still has to run through. Keeping that up to date as the trains move is only tested.
+- A mover may go exactly when its sections are free and, for a train on a regulated night, the move leaves a way out. A train is never given a turn that leaves none, so the trains inside always have one.
+- The train that's found for a move with no way out is another one, on the rest of the mover's route, that couldn't leave whichever others went first. That it's the first along the route is only tested.
+- If any trains are inside, one of them has no train on the rest of its route, and isn't kept back from any move along it.
+
 **The handback and the overruns**
 - Asking for the handback succeeds exactly when every site is closed, every train has left and no section is held. So a crew or a train that's yet to start prevents it. The report has no other source for one.
 - A night has a handback exactly when no train is stuck. It's at the time when the last site closed or the last train left, or at `from` if there are none. Each mover takes that time from the clock after its last wait.
@@ -109,13 +141,15 @@ Each proof covers one function or one mover's task. None says that a rehearsal e
 The program panics, and prints no report, unless:
 - A mover releases only a section that it holds, no site opens or closes twice, and a train leaves just once and with nothing held.
 - A mover's sections are free when its turn comes.
+- On a regulated night, the clock moves on only when everyone who's waiting for free sections is a train that has to be kept back.
 - The line is clear when every mover has ended and none is stuck.
 
 ### Only tested
 
-These are tested on examples, and on generated plans with up to 8 sections and 20 movers, whose tracks, times and speeds all vary.
+These are tested on examples, and on generated plans with up to 8 sections and 20 movers, whose tracks, times and speeds all vary. They're run with and without `--regulate`.
 - The tasks running together. In many orders of the tasks, it's checked at every step that no section has two holders, that a train is never seen between taking a section and releasing its last, and that the handback would be refused until everyone is done.
 - The predicted times, who goes first, finding a deadlock, and that the order of the tasks changes nothing. They're compared with a plain second-by-second model.
+- That a regulated night ends, with every train gone and a handback. Who's kept back, when and for whom is compared with that model, which looks for a way out by sending the trains out one at a time.
 - That the clock can't overflow. A plan is refused if its times could add up to more than 64 bits hold, and no generated night outlasts that sum.
-- That every second of a delay is put down to exactly those who were in the way.
-- Reading the plan, and writing the report. Each generated plan is written out and given to the command, whose whole report and exit code are compared with the model's. A script also checks every line of the report for 500 sections and 550 movers.
+- That every second of a delay is put down to exactly those who were in the way, or else has exactly one "kept back" line.
+- Reading the plan, and writing the report. Each generated plan is written out and given to the command, whose whole report and exit code are compared with the model's. A script also checks every line of the report for 500 sections and 550 movers, and for a regulated night of 100 sections, 30 trains and 70 crews, which has to take under 5 seconds.
