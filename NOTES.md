@@ -1,7 +1,8 @@
 # Notes
 
 ## Open questions about the spec
-- **Should `Kept back` list a train that only has to give way?** A train can be kept back from a section that a later mover then takes in the same second. If the section is never left free, that wait has no "kept back" line, so it isn't listed. Yet letting that train go first would deadlock the night, and the person in charge can only tell that from the times under `Trains`.
+- **What if a crew's `abandon` time comes before the one that it follows has finished?** It still starts when that one finishes, as the ticket says, and is abandoned in that second without going on the track. Closing its site at the `abandon` time would let its own followers in ahead of the job that it was waiting for.
+- **What if the one that's followed is a deadlocked train?** The follower never starts, and the report says so. A crew still opens and closes its protection, as rule 4 demands. That counts as finishing, so whoever follows that crew does start, on a night that has no handback anyway.
 
 ## Rules that must always hold
 1. No section is ever held by two movers at once.
@@ -9,10 +10,12 @@
 3. A request for a run of sections is granted whole or not at all, and a granted run is contiguous and inside the possession's limits.
 4. Each worksite's protection is opened once and closed once, even if its crew is abandoned.
 5. Handback is declared only when every site is closed and no train remains inside the possession, or is yet to enter it.
-6. Every second of a delay is put down to a mover that really held a section that was being waited for, or if a train was kept back from a free section, to a train that its move would really have shut in. Every second of a train's wait has exactly one line.
+6. Every second of a wait for track is put down to a mover that really held a section that was being waited for, or if a train was kept back from a free section, to a train that its move would really have shut in. Every second of a train's wait has exactly one line.
 7. The same plan always gets the same prediction, in whatever order the tasks happen to run.
 8. A regulated night never deadlocks: every train leaves, and there's always a handback.
 9. No train is kept back from a move that leaves a way out.
+10. No train enters, and no crew goes on the track, before the one that it follows has finished.
+11. A plan without `after` gets the same report as it did before there was such a field.
 
 ## Other rules
 - The track has no junctions or loops. Section n adjoins n + 1, and a train fits in one section.
@@ -22,11 +25,11 @@
 - A section that's released can be taken in the same second.
 - A train runs each section that it enters at full speed, rounded up to a whole second, and unloads after that. Stopping and turning cost nothing, so a section where it turns is run once.
 - A waiting train keeps its section. One that's waiting to enter holds nothing.
-- Crews and trains don't depend on each other, except for track. A train can't enter a site that's held, even to unload there.
+- Crews and trains don't depend on each other, except for track and by `after`. A train can't enter a site that's held, even to unload there.
 - Work that ends exactly at the `abandon` time is finished. A site that comes free exactly then isn't taken.
 - A crew that's abandoned on its site takes its full clearing time. Abandoning a crew doesn't change the exit code.
 - Without `--regulate`, nothing keeps trains apart. If they block each other for good, the deadlock is reported and there's no handback.
-- A crew that's behind a deadlock is abandoned at its `abandon` time, or if it has none, once nothing else is left to happen. So a slow crew elsewhere can make it an overrun.
+- A crew whose site is behind a deadlock is abandoned at its `abandon` time, or if it has none, once nothing else is left to happen. So a slow crew elsewhere can make it an overrun.
 - The handback is at the moment when the last site closes or the last train leaves. A site or a train overruns if it does that after `due`, or never. Exactly on `due` is on time.
 - A plan has no date, so 23:30 to 05:30 is six hours even on a night when the clocks change.
 - `start` and `abandon` have to lie between `from` and `due`, and `abandon` has to be after `start`. A possession is shorter than 24 hours, and a predicted time that's 24 hours or more after `from` is marked, as in `01:00:00+1d`.
@@ -43,3 +46,14 @@ With `--regulate`:
 - Such a line names the first train, along the rest of the waiting train's route, that the move would shut in: one that couldn't leave even after all that can have gone.
 - Each second is judged as things stand once its moves are over. Unbroken seconds that name the same train make one line, even if that train moves meanwhile. No line is of zero length.
 - `Kept back` comes between `Abandoned` and `Sites`, and is left out if it's empty. It lists each wait that has a "kept back" line, by when the wait began and then in the plan's order. It gives the times of the whole wait, and the trains that those lines name, once each, in the order first named.
+- A train that only gives way, so that its section is never left free, has no "kept back" line and stays out of `Kept back`.
+
+With `after=NAME`:
+- A train has finished when it leaves, and a crew when its site closes, even if it was abandoned.
+- The follower starts at its own `start` or in the second when NAME finishes, whichever is later, even past `due`. It goes on as if that had been its `start`, so its waiting, and its place in a queue, count from then.
+- A late start has one line, ahead of the mover's waits. It isn't a wait for track, so it has no holders' lines and isn't under `Kept back`.
+- NAME is compared as other names are. A plan is refused if NAME isn't a crew or a train in it, or if movers follow each other in a circle, or one follows itself.
+- A crew that has nothing to do finishes only once it has had its turn, so its follower can't go ahead of those who went earlier in that second.
+- A crew that starts at or after its `abandon` time opens and closes its protection in that second, and is listed as abandoned then, while waiting for its site.
+- Whoever follows a train that never leaves never starts. A train then never enters, and overruns. A crew is abandoned once nothing else is left to happen, whatever its `abandon` time, and opens and closes its protection in that second.
+- The followers of a crew that's abandoned because of a deadlock go on with the track that's left. They aren't named as holding up a wait that was given up before they took their sections.
