@@ -1,8 +1,9 @@
 // The simulated clock, and the tasks' waits on it.
 //
-// Each mover is a task that runs until it has to wait, for a time or for sections. Once they're all
-// waiting, the dispatcher decides who goes next. Sections are offered to one mover at a time, so
-// the order in which tasks happen to run never affects who gets them.
+// Each mover is a task that runs until it has to wait, for a time, for sections or for another
+// mover to end. Once they're all waiting, the dispatcher decides who goes next. Sections are
+// offered to one mover at a time, so the order in which tasks happen to run never affects who gets
+// them.
 import tasks
 import ./possession { Line, MoverId }
 import ./regulator { Course, Regulator }
@@ -21,7 +22,7 @@ pub shared port Dispatch = Schedule {
 }
 
 pub type Wake =
-  | alarm     // The time that the mover named has come.
+  | alarm     // The time that the mover named has come, or the mover that it named has ended.
   | turn      // Its sections are free, and stay so until it next waits.
   | deadlock  // Its sections will never be free.
 
@@ -31,7 +32,11 @@ pub data Request { run: Run, since: Seconds, course: Course? }
 // A time for which a train's next section was free, but taking it would have shut in `for_train`.
 pub data KeptBack { for_train: MoverId, from: Seconds, until: Seconds }
 
-pub type State = running(Wake) | waiting(request: Request?, alarm: Seconds?) | finished
+pub type State =
+  | running(Wake)
+  | waiting(request: Request?, alarm: Seconds?)
+  | following(leader: MoverId)
+  | finished
 
 pub type Schedule {
   time: Seconds,
@@ -69,8 +74,20 @@ fn Schedule.set_state(edit self, mover: MoverId, state: State) {
   require state.alarm() is not some(time) or time >= @time
 
   @states[mover] = state
-  if state is :finished and edit @regulator is some(rules) { rules.forget(mover) }
+  if state is :following(leader) and @states[leader] is :finished { @wake(mover, :alarm) }
+  if state is :finished {
+    if edit @regulator is some(rules) { rules.forget(mover) }
+    @wake_followers(mover)
+  }
+
   state_changed.wake_all()
+}
+
+// They're woken at once, so that they've asked for their sections before any turn is given.
+fn Schedule.wake_followers(edit self, leader: MoverId) {
+  for mover in 0..@states.size {
+    if @states[mover] is :following(followed) and followed == leader { @wake(mover, :alarm) }
+  }
 }
 
 fn Schedule.wake_reason(self, mover: MoverId) -> Wake? {
@@ -211,8 +228,8 @@ pub fn run_movers<T>(mover_count: Size, f: concurrent fn(MoverId) -> T) -> List<
   results
 }
 
-fn wait(mover: MoverId, request: Request?, alarm: Seconds?) -> Wake {
-  Dispatch.set_state(mover, :waiting(request, alarm))
+fn wait(mover: MoverId, state: State) -> Wake {
+  Dispatch.set_state(mover, state)
   :ok(reason) = mover_woken.derive(mover).wait_for_item(() => Dispatch.wake_reason(mover))
     else panic("nothing cancels a mover")
   reason
@@ -225,9 +242,13 @@ pub spec fn is_now(time: Seconds) -> Bool {
     and after wait returned _ { Dispatch.now called }
 }
 
-pub fn sleep_until(mover: MoverId, time: Seconds) { _ = wait(mover, none, time) }
+pub fn sleep_until(mover: MoverId, time: Seconds) { _ = wait(mover, :waiting(none, time)) }
 
 pub fn sleep(mover: MoverId, duration: Seconds) { sleep_until(mover, Dispatch.now() + duration) }
+
+// Waits until the leader's task has ended, as even a stuck train's does. Movers mustn't wait for
+// each other in a circle.
+pub fn wait_for_end(mover: MoverId, leader: MoverId) { _ = wait(mover, :following(leader)) }
 
 // Waits until it's this mover's turn to reserve the run, or else until `give_up_at`.
 pub fn wait_for_turn(
@@ -236,5 +257,5 @@ pub fn wait_for_turn(
   give_up_at: Seconds? = none,
   course: Course? = none,
 ) -> Wake {
-  wait(mover, Request { run, since: Dispatch.now(), course }, give_up_at)
+  wait(mover, :waiting(Request { run, since: Dispatch.now(), course }, give_up_at))
 }
