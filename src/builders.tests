@@ -17,6 +17,8 @@ pub fn train_via(stops: [(u8, u8)], start: Seconds) -> Mover {
   Mover { name: "T", start, job: :train(Train { speed: 36_000_000, route }) }
 }
 
+pub fn following(leader: u8, mover: Mover) -> Mover { Mover { ..mover, leader } }
+
 // A plan for sections 1 to 5, each of which takes a `train_via` 10s. It's due back at 150s.
 pub fn plan_of(movers: [Mover]) -> Plan {
   window = Window { from: 0, due: 150 }

@@ -23,7 +23,7 @@ pub fn run_crew(id: MoverId, crew: Crew) -> Outcome {
   claim result.journal.holds.is_empty() or Line.reserve never returned false
   claim result.ending is not :stuck and schedule.is_now(result.ended_at)
 
-  var journal = Journal {}
+  var journal = Journal { started_at: Dispatch.now() }
   protection = Line.open(id)
   ending = match journal.wait_for_turn(id, crew.site, crew.abandon_at) {
     :alarm => Ending.abandoned(:waiting, Dispatch.now())
@@ -38,6 +38,14 @@ pub fn run_crew(id: MoverId, crew: Crew) -> Outcome {
   Line.close(take protection)
   journal.end_hold()
   Outcome { ending, ended_at: Dispatch.now(), journal }
+}
+
+// Abandons a crew that can never start. Even its protection is opened once and closed once.
+pub fn call_off(id: MoverId) -> Outcome {
+  protection = Line.open(id)
+  Line.close(take protection)
+  now = Dispatch.now()
+  Outcome { ending: :abandoned(:unstarted, now), ended_at: now, journal: Journal {} }
 }
 
 // A crew that has gone on the track has to clear it, even if it's abandoned.

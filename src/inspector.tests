@@ -47,5 +47,7 @@ pub Inspector is Line {
     @possession.leave(train)
   }
 
+  fn has_finished(self, mover: MoverId) -> Bool { @possession.has_finished(mover) }
+
   fn hand_back(self, now: Int) -> Handback? { @possession.hand_back(now) }
 }

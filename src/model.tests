@@ -49,7 +49,8 @@ fn actor_for(mover: Mover, plan: Plan) -> Actor {
     :train(train) => legs_of(train, plan)
   }
 
-  Actor { is_train: mover.job is :train(_), legs, ready_at: mover.start }
+  journal = Journal { started_at: mover.start }
+  Actor { is_train: mover.job is :train(_), legs, ready_at: mover.start, journal }
 }
 
 fn cutoff_of(mover: Mover) -> Int? {

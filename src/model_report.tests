@@ -61,6 +61,7 @@ fn overrun_line(plan: Plan, mover: Mover, outcome: Outcome) -> Text {
 fn abandoned_line(plan: Plan, mover: Mover, outcome: Outcome) -> Text {
   :abandoned(stage, at) = outcome.ending else return ""
   why = match stage {
+    :unstarted => "as the train that it follows never finishes"
     :waiting => "while waiting for its site"
     :deadlocked => "as a deadlocked train is on its site"
     :setup => "while setting up"

@@ -7,8 +7,8 @@ import ./schedule { Dispatch, KeptBack, Seconds, Wake }
 // A time for which a run was held or waited for. `until` is none if a deadlock means it never ends.
 pub data Spell { run: Run, from: Seconds, until: Seconds? }
 
-// How far a crew had got when it was abandoned.
-pub type Stage = waiting | deadlocked | setup | work
+// How far a crew had got when it was abandoned. It's `unstarted` if its leader never finishes.
+pub type Stage = unstarted | waiting | deadlocked | setup | work
 
 pub type Ending =
   | completed
@@ -17,6 +17,7 @@ pub type Ending =
 
 // Each list is in order of time, and each spell in `kept_back` is a part of one of the waits.
 pub data Journal {
+  started_at: Seconds? = none,  // This is none for a mover whose leader never finishes.
   waits: List<Spell> = [],
   holds: List<Spell> = [],
   kept_back: List<KeptBack> = [],

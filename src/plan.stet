@@ -1,4 +1,5 @@
 // What the planner intends for the night. Times are counted from the start of the possession.
+import ./possession { MoverId }
 import ./run { Run, Section }
 import ./schedule { Seconds }
 
@@ -29,7 +30,8 @@ pub data Train { speed: Speed, route: List<Stop> } where route.size > 0
 
 pub type Job = crew(Crew) | train(Train)
 
-pub data Mover { name: Text, start: Seconds, job: Job }
+// `leader` is the mover that has to finish before this one starts.
+pub data Mover { name: Text, start: Seconds, job: Job, leader: MoverId? = none }
 
 // `lengths` has the length of each section, starting at the first limit.
 pub data Plan { window: Window, limits: Run, lengths: List<Metres>, movers: List<Mover> }

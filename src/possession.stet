@@ -15,6 +15,7 @@ pub shared port Line = Possession {
   open,
   close,
   leave,
+  has_finished,
   hand_back,
 }
 
@@ -159,6 +160,9 @@ pub fn Possession.leave(edit self, train: MoverId) {
 
   @statuses[train] = :gone
 }
+
+// A crew has finished when its site closes, and a train when it leaves.
+pub fn Possession.has_finished(self, mover: MoverId) -> Bool { @statuses[mover] is :closed | :gone }
 
 // A site that's yet to open, or a train that's yet to enter, prevents the handback too.
 pub fn Possession.hand_back(self, now: Int) -> Handback? {

@@ -1,8 +1,8 @@
 // Runs a plan's movers through the night together.
 import ./crew
-import ./outcome { Outcome }
+import ./outcome { Journal, Outcome }
 import ./plan { Plan }
-import ./possession { Handback, Line, Possession }
+import ./possession { Handback, Line, MoverId, Possession }
 import ./schedule { Dispatch, Schedule }
 import ./train
 
@@ -41,16 +41,28 @@ fn take_possession(plan: Plan) -> Possession {
 
 fn run_night(plan: Plan, is_regulated: Bool) -> Night {
   with Dispatch = Schedule.new(plan.movers.size, is_regulated) {
-    outcomes = schedule.run_movers(plan.movers.size, id => {
-      mover = plan.movers[id]
-      schedule.sleep_until(id, mover.start)
-      match mover.job {
-        :crew(details) => crew.run_crew(id, details)
-        :train(details) => train.run_train(id, details, plan)
-      }
-    })
+    conclude(schedule.run_movers(plan.movers.size, id => run_mover(id, plan)))
+  }
+}
 
-    conclude(outcomes)
+fn run_mover(id: MoverId, plan: Plan) -> Outcome {
+  mover = plan.movers[id]
+  schedule.sleep_until(id, mover.start)
+  if mover.leader is some(leader) {
+    schedule.wait_for_end(id, leader)
+
+    // Only a train that's left in a deadlock ends without finishing.
+    if not Line.has_finished(leader) {
+      return match mover.job {
+        :crew(_) => crew.call_off(id)
+        :train(_) => Outcome { ending: :stuck, ended_at: Dispatch.now(), journal: Journal {} }
+      }
+    }
+  }
+
+  match mover.job {
+    :crew(details) => crew.run_crew(id, details)
+    :train(details) => train.run_train(id, details, plan)
   }
 }
 

@@ -1,11 +1,11 @@
-import ./builders { crew_at, plan_of, sections, train_via }
+import ./builders { crew_at, following, plan_of, sections, train_via }
 import ./inspector { Account, Inspector }
 import ./model { model_outcomes }
 import ./outcome { Ending, Spell }
 import ./plan { Crew, Mover }
 import ./run { Run }
 import ./samples { Sample, busy_plan, sample_plan }
-import ./schedule { KeptBack }
+import ./schedule { KeptBack, Seconds }
 
 fn Night.endings(self) -> List<(Ending, Int)> {
   @outcomes.map(outcome => (outcome.ending, Int(outcome.ended_at)))
@@ -155,6 +155,48 @@ test "a crew that holds the section for no time doesn't break a spell of being k
 test "a train that comes and goes is named while it's the first that would be shut in" {
   expect kept_back_beside(train_via([(1, 0), (2, 0), (1, 0)], 30))
     == [(0, 15, 30), (2, 40, 50), (0, 60, 90)]
+}
+
+fn Night.starts(self) -> List<Seconds?> { @outcomes.map(outcome => outcome.journal.started_at) }
+
+test "a follower starts when its leader finishes or at its own start, whichever is later" {
+  night = rehearse(plan_of([
+    following(1, crew_at(sections(5, 5), 0)),
+    following(2, train_via([(1, 0), (2, 0), (1, 0)], 20)),
+    crew_at(sections(3, 3), 0),
+    following(2, crew_at(sections(4, 4), 140)),
+  ]))
+  expect night.starts() == [160, 130, 0, 140]
+  expect night.outcomes.all(outcome => outcome.journal.waits.is_empty())
+  expect night.handback?.at == 290
+}
+
+test "an abandoned crew has finished when its site closes" {
+  night = rehearse(plan_of([crew_at(sections(3, 3), 0, 50), following(0, train_via([(1, 0)], 0))]))
+  expect night.endings() == [(:abandoned(:work, 50), 70), (:completed, 80)]
+}
+
+// These two meet head-on at 30s, in sections 3 and 4.
+fn deadlocked_and(others: [Mover]) -> Night {
+  rehearse(plan_of([train_via([(1, 0), (5, 0)], 0), train_via([(5, 0), (1, 0)], 0)] + others))
+}
+
+test "whoever follows a stuck train never starts, though its own track is free" {
+  night = deadlocked_and([
+    following(0, train_via([(1, 0)], 0)),
+    following(2, train_via([(1, 0)], 40)),
+    following(3, crew_at(sections(1, 1), 0, 100)),
+  ])
+  expect night.starts()[2..] == [none, none, none]
+  expect night.endings()[2..] == [(:stuck, 40), (:stuck, 40), (:abandoned(:unstarted, 40), 40)]
+  expect night.outcomes[2..].all(outcome => outcome.journal.holds.is_empty())
+}
+
+test "a crew that's abandoned because of a deadlock lets its follower start" {
+  blocked = each(crew_at(sections(3, 3), 40), following(0, crew_at(sections(1, 1), 40)))
+  night = deadlocked_and([blocked, following(2, train_via([(1, 0)], 0))])
+  expect night.outcomes[2].ended_at == 40
+  expect night.endings()[3] == (:completed, 50)
 }
 
 test "in any order of the tasks, a night goes as the plain model says" (sample: Sample) {

@@ -80,6 +80,7 @@ fn describe_stuck(outcome: Outcome) -> Text {
 }
 
 table describe_stage(stage: Stage) -> Str {
+  :unstarted  => "as the train that it follows never finishes"
   :waiting    => "while waiting for its site"
   :deadlocked => "as a deadlocked train is on its site"
   :setup      => "while setting up"

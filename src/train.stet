@@ -50,7 +50,7 @@ pub fn run_train(id: MoverId, train: Train, plan: Plan) -> Outcome {
   claim schedule.is_now(result.ended_at)
 
   reaches = reaches_from_each(train.route)
-  var journal = Journal {}, position: Section? = none
+  var journal = Journal { started_at: Dispatch.now() }, position: Section? = none
   for done, stop in train.route {
     invariant holds_only_latest() and taken().last() == position
     invariant position == if done == 0 { none } else { some(train.route[done - 1].section) }
