@@ -25,7 +25,10 @@ pub fn run_crew(id: MoverId, crew: Crew) -> Outcome {
 
   var journal = Journal { started_at: Dispatch.now() }
   protection = Line.open(id)
-  ending = match journal.wait_for_turn(id, crew.site, crew.abandon_at) {
+
+  // A follower may start after its abandon time, and then gives up at once.
+  give_up_at = crew.abandon_at.map(cutoff => max(cutoff, Dispatch.now()))
+  ending = match journal.wait_for_turn(id, crew.site, give_up_at) {
     :alarm => Ending.abandoned(:waiting, Dispatch.now())
     :deadlock => :abandoned(:deadlocked, Dispatch.now())
     :turn => {

@@ -176,6 +176,24 @@ test "an abandoned crew has finished when its site closes" {
   expect night.endings() == [(:abandoned(:work, 50), 70), (:completed, 80)]
 }
 
+// The crew's leader finishes at 130s. Returns how the crew ends, and when its own follower starts.
+fn follow_until(cutoff: u8) -> (Ending, Int, Seconds?) {
+  night = rehearse(plan_of([
+    crew_at(sections(3, 3), 0),
+    following(0, crew_at(sections(5, 5), 0, cutoff)),
+    following(1, train_via([(1, 0)], 0)),
+  ]))
+  outcome = night.outcomes[1]
+  expect outcome.journal.holds.is_empty() == (cutoff <= 130)
+  (outcome.ending, outcome.ended_at, night.starts()[2])
+}
+
+test follow_until {
+  50  => (:abandoned(:waiting, 130), 130, 130)
+  130 => (:abandoned(:waiting, 130), 130, 130)
+  131 => (:abandoned(:setup, 131), 151, 151)
+}
+
 // These two meet head-on at 30s, in sections 3 and 4.
 fn deadlocked_and(others: [Mover]) -> Night {
   rehearse(plan_of([train_via([(1, 0), (5, 0)], 0), train_via([(5, 0), (1, 0)], 0)] + others))
