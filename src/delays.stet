@@ -54,8 +54,9 @@ spec fn is_overlap(both: Spell, a: Spell, b: Spell) -> Bool {
   }
 }
 
-// Returns who held any of the sections during the wait, in order of time and then of section.
-pub fn History.causes(self, wait: Spell) -> List<Hold> {
+// Returns who held any of the sections during the wait, in order of time and then of section. Even
+// a wait in vain is over at `ended_at`, when its mover ended, though followers may go on after it.
+pub fn History.causes(self, wait: Spell, ended_at: Seconds) -> List<Hold> {
   // Nobody is blamed for a section or a second that they didn't hold, or that wasn't waited for.
   claim every cause in result { @explains(wait, cause) }
 
@@ -66,6 +67,7 @@ pub fn History.causes(self, wait: Spell) -> List<Hold> {
     holds = @by_section.get(section) else continue
     first = holds.partition_point(hold => ends_by(hold.spell, wait.from))
     for hold in holds[first..] {
+      if hold.spell.from >= ended_at { break }
       spell = overlap(wait, hold.spell) else break
 
       // A site is listed under each of its sections, but is named only once.

@@ -1,6 +1,10 @@
-import ./builders { crew_at, plan_of, sections, train_via }
+import ./builders { crew_at, following, plan_of, sections, train_via }
 import ./rehearsal { rehearse }
 import ./samples { Sample, busy_plan, sample_plan }
+
+fn first_causes(outcomes: [Outcome], waiter: Int) -> List<Hold> {
+  History.new(outcomes).causes(outcomes[waiter].journal.waits[0], outcomes[waiter].ended_at)
+}
 
 test "a crew's wait names each mover that held a part of its site" {
   night = rehearse(plan_of([
@@ -8,10 +12,22 @@ test "a crew's wait names each mover that held a part of its site" {
     train_via([(1, 0), (2, 15), (1, 0)], 0),
     crew_at(sections(2, 5), 15),
   ]))
-  expect History.new(night.outcomes).causes(night.outcomes[2].journal.waits[0]) == [
+  expect first_causes(night.outcomes, waiter: 2) == [
     Hold { holder: 1, spell: Spell { run: sections(2, 2), from: 15, until: 35 } },
     Hold { holder: 0, spell: Spell { run: sections(4, 5), from: 15, until: 130 } },
   ]
+}
+
+test "a wait in vain isn't put down to a follower that only started once it was given up" {
+  night = rehearse(plan_of([
+    train_via([(1, 0), (5, 0)], 0),
+    train_via([(5, 0), (1, 0)], 0),
+    crew_at(sections(2, 3), 40),
+    following(2, crew_at(sections(2, 2), 0)),
+  ]))
+  expect night.outcomes[3].journal.holds == [Spell { run: sections(2, 2), from: 40, until: 170 }]
+  expect first_causes(night.outcomes, waiter: 2)
+    == [Hold { holder: 0, spell: Spell { run: sections(3, 3), from: 40, until: none } }]
 }
 
 // Lists each section and second of a spell. An endless one is followed as far as `horizon`.
@@ -55,7 +71,7 @@ fn expect_waits_explained(outcomes: [Outcome]) {
 
   for id, outcome in outcomes {
     for wait in outcome.journal.waits {
-      causes = history.causes(wait)
+      causes = history.causes(wait, outcome.ended_at)
       expect causes.map(cause => cause.spell.from).is_sorted()
       expect causes.all(cause => cause.holder != id)
 

@@ -23,9 +23,7 @@ pub fn report(plan: Plan, night: Night) -> Text {
 
     edit details = if mover.job is :crew(_) { sites } else { trains }
     details.add("  {describe_night(plan.window, mover, outcome)}\n")
-    for wait in outcome.journal.waits {
-      details.add(explain_wait(plan, history, outcome.journal, wait))
-    }
+    for wait in outcome.journal.waits { details.add(explain_wait(plan, history, outcome, wait)) }
   }
 
   var text = "{headline(plan.window, night)}\n"
@@ -136,13 +134,13 @@ fn describe_night(window: Window, mover: Mover, outcome: Outcome) -> Text {
   "{title(mover)}: {events.join(", ")}"
 }
 
-fn explain_wait(plan: Plan, history: History, journal: Journal, wait: Spell) -> Text {
+fn explain_wait(plan: Plan, history: History, outcome: Outcome, wait: Spell) -> Text {
   length = if wait.until is some(until) { show_duration(until - wait.from) } else { "in vain" }
   var text = "    waits {length} for {show_run(wait.run)}\n"
 
   // The holds and the times kept back are each in order already, and are merged.
-  var kept_back = kept_back_during(journal, wait)
-  for cause in history.causes(wait) {
+  var kept_back = kept_back_during(outcome.journal, wait)
+  for cause in history.causes(wait, outcome.ended_at) {
     spell = cause.spell
     while kept_back is [kept, ..] and kept.from < spell.from {
       text.add(explain_kept_back(plan, kept))
