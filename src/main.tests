@@ -321,3 +321,18 @@ test "a wrong plan is refused with --regulate too" with scenarios {
       == refused("line 5: a route has to begin and end at a limit, and section 2 isn't one")
   })
 }
+
+test "a name to follow that isn't in the plan is refused, with its line" with scenarios {
+  plan = plan_on(
+    2,
+    "from=00:00 due=02:00",
+    """
+      train Ballast route=1,2 speed=30km/h
+      train Tamper route=1,2 speed=30km/h after=Balast
+      """,
+  )
+  with_tool(() => {
+    expect run_command("", input: plan)
+      == refused("line 5: after=Balast: expected the name of a crew or a train in the plan")
+  })
+}

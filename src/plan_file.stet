@@ -2,6 +2,7 @@
 import unicode
 import ./notation { parse_duration, parse_run, parse_time_of_day, show_run, show_time, time_since }
 import ./plan { Crew, Metres, Mover, Plan, Train, Window }
+import ./possession { MoverId }
 import ./rehearsal { latest_end }
 import ./run { Run }
 import ./schedule { Seconds }
@@ -10,6 +11,7 @@ import ./statement { PlanError, Statement, parse_statements }
 const a_time = "a time such as 23:30"
 const a_duration = "a duration such as 45s, 20min or 1h30min"
 const a_run = "a section, or a run from lowest to highest such as 3-5"
+const a_mover = "the name of a crew or a train in the plan"
 
 // A site or a route stays inside the limits, a train enters and leaves at one, and a mover's times
 // are in order and inside the possession.
@@ -41,7 +43,7 @@ pub fn parse_plan(input: [u8]) -> Plan {
   limits = header.required("limits", a_run, parse_run)
   lengths = read_lengths(statements, header, limits)
 
-  var movers = List<Mover>(), names = Set<Text>()
+  var movers = List<Mover>(), ids = Map<Text, MoverId>()
   for line in statements {
     mover = match line.kind {
       :crew => read_crew(line, window, limits)
@@ -49,12 +51,14 @@ pub fn parse_plan(input: [u8]) -> Plan {
       :possession | :section => continue
     }
 
-    if not names.add(unicode.nfc(line.name)) {
-      fail line.error("the name {line.name} is already in use")
-    }
-
+    name = unicode.nfc(line.name)
+    if ids.has(name) { fail line.error("the name {line.name} is already in use") }
+    ids[name] = movers.size
     movers.push(mover)
   }
+
+  leaders = read_leaders(statements, ids)
+  for id, edit mover in movers { mover.leader = leaders[id] }
 
   parsed = Plan { window, limits, lengths, movers }
   if latest_end(parsed) > Int.max_value() {
@@ -140,6 +144,36 @@ fn read_train(line: Statement, window: Window, limits: Run) -> Mover {
   speed = line.required("speed", "a speed such as 15km/h or 10mph", notation.parse_speed)
   start = read_time(line, "start", window) else 0
   Mover { name: line.name, start, job: :train(Train { speed, route }) }
+}
+
+// Returns whom each crew and train follows. `ids` has their names, in composed form.
+fn read_leaders(statements: [Statement], ids: Map<Text, MoverId>) -> List<MoverId?> {
+  lines = statements.filter(line => line.kind is :crew | :train)
+  leaders = lines.map(line => line.optional("after", a_mover, name => ids.get(unicode.nfc(name))))
+
+  // None of the movers in a circle could ever start.
+  if find_circle(leaders) is some(id) {
+    line = lines[id]
+    fail line.error("after={line.fields["after"]}: {line.name} would have to wait for itself")
+  }
+
+  leaders
+}
+
+// Returns a mover that follows itself, directly or through others. It visits each mover once.
+fn find_circle(leaders: [MoverId?]) -> MoverId? {
+  var reached_from: List<MoverId?> = List.filled(leaders.size, none)
+  for first in 0..leaders.size {
+    var next: MoverId? = first
+    while next is some(mover) and reached_from[mover] is none {
+      reached_from[mover] = first
+      next = leaders[mover]
+    }
+
+    if next is some(mover) and reached_from[mover] == first { return mover }
+  }
+
+  none
 }
 
 fn check_inside(line: Statement, run: Run, limits: Run) {

@@ -93,3 +93,54 @@ test "a name is the same however its accents were typed, but not in another case
     == "6: the name Rene\u{301} is already in use"
   expect refusal_of("train René {train}\ntrain {each("Rene", "RENÉ")} {train}") == "accepted"
 }
+
+const shuttle = "speed=5mph route=2"
+
+test "a mover may follow a crew or a train on any line, however its accents were typed" {
+  parsed = parse_plan("""
+    train A {shuttle} after=Rene\u{301}
+    {track}
+    crew Ren\u{e9} site=2 setup=1s work=1s clear=1s after=C
+    train C {shuttle}
+    train D {shuttle} after=C
+    """)
+  expect parsed.movers.map(mover => mover.leader) == [1, 2, none, 2]
+}
+
+test "a mover can only follow one crew or train that's in the plan" {
+  name = each("Balast", "a", "2", "A,A", "")
+  expect refusal_of("train A {shuttle}\ntrain B {shuttle} after={name}")
+    == "6: after={name}: expected the name of a crew or a train in the plan"
+}
+
+test "a circle is refused at a line that's in it" {
+  expect refusal_of("train A {shuttle} after=A") == "5: after=A: A would have to wait for itself"
+  expect refusal_of("""
+    train A {shuttle} after=B
+    train B {shuttle} after=C
+    crew C site=2 setup=1s work=1s clear=1s abandon=01:00 after=B
+    """)
+    == "6: after=C: B would have to wait for itself"
+}
+
+fn follows_itself(leaders: [MoverId?], mover: MoverId) -> Bool {
+  var next = leaders[mover]
+  for _ in leaders {
+    leader = next else return false
+    if leader == mover { return true }
+    next = leaders[leader]
+  }
+
+  false
+}
+
+test "a circle is found exactly when there's one, however five movers follow each other" {
+  for choice in 0..6.pow(5) {
+    digits = List.filled_by(5, at => choice / 6.pow(at) % 6)
+    leaders: List<MoverId?> = digits.map(digit => MoverId.of(digit - 1))
+    match find_circle(leaders) {
+      some(mover) => expect follows_itself(leaders, mover)
+      none => for mover in 0..5 { expect not follows_itself(leaders, mover) }
+    }
+  }
+}

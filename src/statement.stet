@@ -7,8 +7,8 @@ pub data PlanError { line: Int?, message: Text }
 pub table Kind | is_named: Bool | keys: Str {
   possession   | false          | "from due limits"
   section      | true           | "length"
-  crew         | true           | "site setup work clear start abandon"
-  train        | true           | "route speed start"
+  crew         | true           | "site setup work clear start abandon after"
+  train        | true           | "route speed start after"
 }
 
 pub data Statement { line: Int, kind: Kind, name: Text, fields: Map<Text, Text> }

@@ -57,7 +57,7 @@ test refusal {
   "section length=5m"    => "1: a section needs a number"
   "crew A\u{1b}[2J"      => "1: the name has a character that can't be printed"
   "crew North End"       => "1: expected key=value, but found \"End\""
-  "train T site=1"       => "1: a train has no field \"site\" (it has route, speed, start)"
+  "train T site=1"       => "1: a train has no field \"site\" (it has route, speed, start, after)"
   "crew A site=1 site=2" => "1: site is given twice"
   "# note\u{85}crew A"   => "1: a line has to end with LF or CR LF"
   [0xff]                 => "1: the line isn't UTF-8"
