@@ -23,6 +23,7 @@ pub fn report(plan: Plan, night: Night) -> Text {
 
     edit details = if mover.job is :crew(_) { sites } else { trains }
     details.add("  {describe_night(plan.window, mover, outcome)}\n")
+    if explain_start(plan, mover, outcome) is some(line) { details.add("    {line}\n") }
     for wait in outcome.journal.waits { details.add(explain_wait(plan, history, outcome, wait)) }
   }
 
@@ -119,7 +120,9 @@ fn describe_night(window: Window, mover: Mover, outcome: Outcome) -> Text {
   ended_at = clock(window, outcome.ended_at)
   match mover.job {
     :crew(crew) => {
-      events.push("{show_run(crew.site)}, opens at {clock(window, mover.start)}")
+      // A crew that never starts opens its protection just as it closes it.
+      opened_at = outcome.journal.started_at else outcome.ended_at
+      events.push("{show_run(crew.site)}, opens at {clock(window, opened_at)}")
       if entered_at is some(time) { events.push("on track at {time}") }
       events.push("closes at {ended_at}")
     }
@@ -132,6 +135,14 @@ fn describe_night(window: Window, mover: Mover, outcome: Outcome) -> Text {
   }
 
   "{title(mover)}: {events.join(", ")}"
+}
+
+// Returns none unless the mover's leader kept it from starting on time.
+fn explain_start(plan: Plan, mover: Mover, outcome: Outcome) -> Text? {
+  leader = title(plan.movers[try mover.leader])
+  started_at = outcome.journal.started_at else return "never starts, as {leader} never finishes"
+  if started_at == mover.start { return none }
+  "starts {show_duration(started_at - mover.start)} late, after {leader}"
 }
 
 fn explain_wait(plan: Plan, history: History, outcome: Outcome, wait: Spell) -> Text {

@@ -236,3 +236,55 @@ test "a train that gives way, for a section that's taken in that same second, is
       train Up:
     """)
 }
+
+test "those who follow a deadlocked train are said never to start" {
+  expect report_on("""
+    train Up route=1,3 speed=6km/h
+    train Down route=3,1 speed=6km/h
+    train Tamper route=1 speed=6km/h after=Up
+    crew A site=1 setup=1min work=1min clear=1min after=Tamper
+    """)
+    == """
+      No handback: trains are deadlocked (due by 01:00:00)
+
+      Overruns
+        train Up: never leaves section 2
+        train Down: never leaves section 3
+        train Tamper: never enters
+
+      Abandoned
+        crew A: at 23:32:00, as the train that it follows never finishes
+
+      Sites
+        crew A: section 1, opens at 23:32:00, closes at 23:32:00
+          never starts, as train Tamper never finishes
+
+      Trains
+        train Up: enters at 23:30:00, never leaves section 2
+          waits in vain for section 3
+            23:32:00 onward: train Down holds section 3
+        train Down: enters at 23:30:00, never leaves section 3
+          waits in vain for section 2
+            23:31:00 onward: train Up holds section 2
+        train Tamper: never enters
+          never starts, as train Up never finishes
+
+      """
+}
+
+test "a crew that starts after its abandon time opens and closes, and never goes on the track" {
+  expect report_on("""
+    train Ballast route=1(59min) speed=6km/h
+    crew A site=3 setup=1min work=1min clear=1min abandon=00:00 after=Ballast
+    """)
+    .contains("""
+      Abandoned
+        crew A: at 00:30:00, while waiting for its site
+
+      Sites
+        crew A: section 3, opens at 00:30:00, closes at 00:30:00
+          starts 1h late, after train Ballast
+
+      Trains
+      """)
+}
