@@ -1,6 +1,7 @@
 import ./builders { crew_at, following, plan_of, sections, train_via }
+import ./model_report { started_after }
 import ./rehearsal { rehearse }
-import ./samples { Sample, busy_plan, sample_plan }
+import ./samples { Sample, busy_plan, plans_with_followers, sample_plan }
 
 fn first_causes(outcomes: [Outcome], waiter: Int) -> List<Hold> {
   History.new(outcomes).causes(outcomes[waiter].journal.waits[0], outcomes[waiter].ended_at)
@@ -57,6 +58,14 @@ test "on a regulated night, a wait is put down to holders or to being kept back"
   }
 }
 
+test "with followers too, every second of a wait is explained" (sample: Sample, seed: u32) {
+  for generated in plans_with_followers(sample, seed) {
+    for is_regulated in [false, true] {
+      expect_waits_explained(rehearse(generated, is_regulated).outcomes)
+    }
+  }
+}
+
 fn expect_waits_explained(outcomes: [Outcome]) {
   history = History.new(outcomes)
   horizon = (outcomes.map(outcome => Int(outcome.ended_at)).max() else 0) + 2
@@ -77,7 +86,9 @@ fn expect_waits_explained(outcomes: [Outcome]) {
 
       blamed =
         causes.flat_map(cause => cause.spell.cells(horizon).map(cell => (cell, Int(cause.holder))))
-      in_the_way = wait.cells(horizon).filter(cell => holders.has(cell))
+      in_the_way = wait.cells(horizon).filter(
+        cell => holders.get(cell) is some(holder) and not started_after(outcomes[holder], outcome)
+      )
       expect blamed.sorted() == in_the_way.map(cell => (cell, holders[cell]))
 
       kept_back = kept_back_during(outcome.journal, wait)

@@ -2,7 +2,7 @@
 import server/scenarios { CommandResult, run_command, start_command }
 import ./model_report { model_report }
 import ./plan { Plan }
-import ./samples { Sample, busy_plan, sample_plan }
+import ./samples { Sample, busy_plan, plans_with_followers, sample_plan }
 import ./written { write_plan }
 
 const example_plan: [u8] = embed "../examples/relaying.plan"
@@ -57,6 +57,12 @@ test "a regulated plan gets the model's report and exit code" (sample: Sample) w
 
 test "a busy regulated night gets the model's report and exit code" (seed: u32) with scenarios {
   expect_as_modelled(busy_plan(seed), is_regulated: true)
+}
+
+test "followers get the model's report and exit code" (sample: Sample, seed: u32) with scenarios {
+  for generated in plans_with_followers(sample, seed) {
+    for is_regulated in [false, true] { expect_as_modelled(generated, is_regulated) }
+  }
 }
 
 fn refused(message: Str) -> CommandResult {

@@ -1,6 +1,6 @@
 // A slow, plain rehearsal to compare the real one with. It has no tasks, and visits every second.
 import ./model_way_out { model_shut_in }
-import ./outcome { Ending, Journal, Outcome, Spell }
+import ./outcome { Ending, Journal, Outcome, Spell, Stage }
 import ./plan { Crew, Mover, Plan, Train }
 import ./run { Run }
 import ./schedule { KeptBack }
@@ -49,17 +49,18 @@ fn actor_for(mover: Mover, plan: Plan) -> Actor {
     :train(train) => legs_of(train, plan)
   }
 
-  journal = Journal { started_at: mover.start }
-  Actor { is_train: mover.job is :train(_), legs, ready_at: mover.start, journal }
+  Actor { is_train: mover.job is :train(_), legs, ready_at: mover.start }
 }
 
 fn cutoff_of(mover: Mover) -> Int? {
   if mover.job is :crew(crew) and crew.abandon_at is some(time) { time } else { none }
 }
 
+fn Actor.is_under_way(self) -> Bool { @journal.started_at is not none and @ended_at is none }
+
 // The run that the actor is asking for at this time.
 fn Actor.wanted(self, now: Int) -> Run? {
-  if @ended_at is none and @ready_at <= now { @legs.get(@legs_begun)?.run } else { none }
+  if @is_under_way() and @ready_at <= now { @legs.get(@legs_begun)?.run } else { none }
 }
 
 fn Actor.note_wait(edit self, until: Int?) {
@@ -92,11 +93,39 @@ fn Actor.leave_if_due(edit self, mover: Mover, now: Int) {
   if @ended_at is none and @legs_begun == @legs.size and @ready_at == now {
     @let_go(now)
     @ended_at = now
-  } else if @wanted(now) is not none and cutoff_of(mover) == now {
+  } else if @wanted(now) is not none and cutoff_of(mover) is some(cutoff) and cutoff <= now {
     @note_wait(now)
     @ending = :abandoned(:waiting, now)
     @ended_at = now
   }
+}
+
+// Starts one actor whose time has come, or ends one whose leader is stuck. Returns false if there's
+// neither.
+fn settle_a_start(edit actors: List<Actor>, plan: Plan, now: Int) -> Bool {
+  for id, mover in plan.movers {
+    if actors[id].is_under_way() or actors[id].ended_at is not none or now < mover.start {
+      continue
+    }
+
+    if mover.leader is some(leader) and actors[leader].ended_at is none { continue }
+
+    if mover.leader is some(leader) and actors[leader].ending is :stuck {
+      actors[id].give_up(:unstarted, now)
+    } else {
+      actors[id].journal.started_at = now
+      actors[id].ready_at = now
+    }
+
+    return true
+  }
+
+  false
+}
+
+fn Actor.give_up(edit self, stage: Stage, now: Int) {
+  @ending = if @is_train { :stuck } else { :abandoned(stage, now) }
+  @ended_at = now
 }
 
 fn wants_free_run(actor: Actor, actors: [Actor], now: Int) -> Bool {
@@ -157,6 +186,7 @@ pub fn model_outcomes(plan: Plan, is_regulated: Bool) -> List<Outcome> {
   var actors = plan.movers.map(mover => actor_for(mover, plan)), now = 0
   loop {
     for id, mover in plan.movers { actors[id].leave_if_due(mover, now) }
+    if settle_a_start(edit actors, plan, now) { continue }
 
     if first_to_go(actors, now, is_regulated) is some(id) {
       actors[id].begin_leg(plan.movers[id], now)
@@ -166,27 +196,28 @@ pub fn model_outcomes(plan: Plan, is_regulated: Bool) -> List<Outcome> {
     var has_more = false
     for id, actor in actors {
       if actor.ended_at is not none { continue }
-      if actor.ready_at > now or cutoff_of(plan.movers[id]) is not none { has_more = true }
+      if actor.ready_at > now { has_more = true }
+      if actor.is_under_way() and cutoff_of(plan.movers[id]) is not none { has_more = true }
     }
 
-    if not has_more { break }
-    note_kept_back(edit actors, now)
-    now += 1
-  }
+    if has_more {
+      note_kept_back(edit actors, now)
+      now += 1
+      continue
+    }
 
-  for id, edit actor in actors {
-    if actor.ended_at is not none { continue }
-    actor.note_wait(none)
-    actor.ending = if plan.movers[id].job is :crew(_) {
-      :abandoned(:deadlocked, now)
-    } else {
-      :stuck
+    // Whoever is still waiting for track is deadlocked. The night goes on for their followers.
+    if not actors.any(actor => actor.is_under_way()) { break }
+    for edit actor in actors {
+      if not actor.is_under_way() { continue }
+      actor.note_wait(none)
+      actor.give_up(:deadlocked, now)
     }
   }
 
   actors.map(actor => Outcome {
     ending: actor.ending,
-    ended_at: actor.ended_at else now,
+    ended_at: actor.ended_at else panic("nobody follows in a circle"),
     journal: actor.journal,
   })
 }

@@ -17,9 +17,10 @@ pub fn model_report(plan: Plan, is_regulated: Bool) -> Expected {
     abandoned += abandoned_line(plan, mover, outcome)
 
     waits = outcome.journal.waits.map(wait => wait_lines(plan, outcomes, id, wait)).join("")
+    details = start_line(plan, outcomes, mover) + waits
     match mover.job {
-      :crew(crew) => sites += crew_line(plan, mover, crew.site, outcome) + waits
-      :train(_) => trains += train_line(plan, mover, outcome) + waits
+      :crew(crew) => sites += crew_line(plan, mover, crew.site, outcome) + details
+      :train(_) => trains += train_line(plan, mover, outcome) + details
     }
   }
 
@@ -72,7 +73,12 @@ fn abandoned_line(plan: Plan, mover: Mover, outcome: Outcome) -> Text {
 }
 
 fn crew_line(plan: Plan, mover: Mover, site: Run, outcome: Outcome) -> Text {
-  var line = "  crew {mover.name}: {place(site)}, opens at {clock(plan, mover.start)}"
+  opens_at = match outcome.ending {
+    :abandoned(:unstarted, at) => at
+    else => outcome.journal.started_at else panic("it started")
+  }
+
+  var line = "  crew {mover.name}: {place(site)}, opens at {clock(plan, opens_at)}"
   for hold in outcome.journal.holds { line += ", on track at {clock(plan, hold.from)}" }
   "{line}, closes at {clock(plan, outcome.ended_at)}\n"
 }
@@ -86,6 +92,19 @@ fn train_line(plan: Plan, mover: Mover, outcome: Outcome) -> Text {
   }
 
   "  train {mover.name}: enters at {clock(plan, first.from)}, {end}\n"
+}
+
+fn start_line(plan: Plan, outcomes: [Outcome], mover: Mover) -> Text {
+  id = mover.leader else return ""
+  leader = kind_and_name(plan.movers[id])
+  if outcomes[id].ending is :stuck { return "    never starts, as {leader} never finishes\n" }
+
+  late = outcomes[id].ended_at - mover.start
+  if late > 0 { "    starts {span(late)} late, after {leader}\n" } else { "" }
+}
+
+fn kind_and_name(mover: Mover) -> Text {
+  if mover.job is :crew(_) { "crew {mover.name}" } else { "train {mover.name}" }
 }
 
 fn where_stuck(outcome: Outcome) -> Text {
@@ -122,11 +141,17 @@ fn kept_back_lines(plan: Plan, outcomes: [Outcome]) -> Text {
 
 const never_ends = Int.max_value()
 
+// It only started once the other had ended, so it can't have been in the other's way.
+pub fn started_after(outcome: Outcome, other: Outcome) -> Bool {
+  outcome.journal.started_at is some(time) and time >= other.ended_at
+}
+
 // Tries every hold of every mover against the wait.
 fn wait_lines(plan: Plan, outcomes: [Outcome], waiter: Int, wait: Spell) -> Text {
   var causes = List<(Int, Int, Text)>()
   for id, mover in plan.movers {
-    holder = if mover.job is :crew(_) { "crew {mover.name}" } else { "train {mover.name}" }
+    if started_after(outcomes[id], outcomes[waiter]) { continue }
+    holder = kind_and_name(mover)
     for hold in outcomes[id].journal.holds {
       (first, last) = (max(wait.run.first, hold.run.first), min(wait.run.last, hold.run.last))
       from = max(wait.from, hold.from)

@@ -4,7 +4,7 @@ import ./model { model_outcomes }
 import ./outcome { Ending, Spell }
 import ./plan { Crew, Mover }
 import ./run { Run }
-import ./samples { Sample, busy_plan, sample_plan }
+import ./samples { Sample, busy_plan, plans_with_followers, sample_plan }
 import ./schedule { KeptBack, Seconds }
 
 fn Night.endings(self) -> List<(Ending, Int)> {
@@ -233,8 +233,18 @@ test "in any order of the tasks, a busy regulated night goes as the model says" 
   expect_as_modelled(busy_plan(seed), is_regulated: true)
 }
 
+test "in any order of the tasks, followers go as the model says" (sample: Sample, seed: u32) {
+  for generated in plans_with_followers(sample, seed) {
+    for is_regulated in [false, true] { expect_as_modelled(generated, is_regulated) }
+  }
+}
+
+fn plans_of_each_kind(sample: Sample, seed: u32) -> List<Plan> {
+  plans_with_followers(sample, seed) + [sample_plan(sample), busy_plan(seed)]
+}
+
 test "every train leaves on a regulated night, and there's a handback" (sample: Sample, seed: u32) {
-  for generated in [sample_plan(sample), busy_plan(seed)] {
+  for generated in plans_of_each_kind(sample, seed) {
     night = rehearse(generated, is_regulated: true)
     expect night.handback is not none
     expect night.outcomes.all(outcome => outcome.ending is not :stuck | :abandoned(:deadlocked, _))
@@ -254,7 +264,7 @@ fn expect_as_modelled(generated: Plan, is_regulated: Bool) {
 }
 
 test "no night goes on past its latest end" (sample: Sample, seed: u32) {
-  for generated in [sample_plan(sample), busy_plan(seed)] {
+  for generated in plans_of_each_kind(sample, seed) {
     for is_regulated in [false, true] {
       night = rehearse(generated, is_regulated)
       expect night.outcomes.all(outcome => outcome.ended_at <= latest_end(generated))
@@ -295,6 +305,11 @@ fn is_safe(night_plan: Plan, accounts: [Account], can_hand_back: Bool) -> Bool {
     account = accounts[id]
     if not holds_what_it_should(mover, account, night_plan.limits) { return false }
 
+    // Nobody has been on the track unless its leader has closed its site or left.
+    if mover.leader is some(leader) and account.entries > 0 {
+      if accounts[leader].closes + accounts[leader].leaves == 0 { return false }
+    }
+
     is_done = match mover.job {
       :crew(_) => account.closes == 1
       :train(_) => account.entries == 1 and account.leaves == 1
@@ -316,6 +331,12 @@ test "the safety rules hold at every step of a busy night" (seed: u32) {
 
 test "the safety rules hold at every step of a busy regulated night" (seed: u32) {
   expect_safe(busy_plan(seed), is_regulated: true)
+}
+
+test "the safety rules hold at every step of a night with followers" (sample: Sample, seed: u32) {
+  for generated in plans_with_followers(sample, seed) {
+    for is_regulated in [false, true] { expect_safe(generated, is_regulated) }
+  }
 }
 
 fn expect_safe(generated: Plan, is_regulated: Bool) {

@@ -50,6 +50,21 @@ pub fn busy_plan(seed: u32) -> Plan {
   plan_on(rng.below(100), lengths, window, jobs)
 }
 
+// The sample's plan and a busy one, in each of which about half the movers follow another, on an
+// earlier line or a later one.
+pub fn plans_with_followers(sample: Sample, seed: u32) -> List<Plan> {
+  var rng = random.new(seed), plans: List<Plan> = [sample_plan(sample), busy_plan(seed)]
+  for edit generated in plans {
+    var order = List.filled_by(generated.movers.size, id => id)
+    rng.shuffle(edit order)
+    for at in 1..order.size {
+      if rng.below(2) == 0 { generated.movers[order[at]].leader = order[rng.below(at)] }
+    }
+  }
+
+  plans
+}
+
 fn draw_job(edit rng: random.Rng, is_one_way: Bool) -> SampleJob {
   if rng.below(2) == 0 {
     patience: Brief? = if rng.below(2) == 0 { rng.below(7) } else { none }

@@ -17,15 +17,16 @@ pub fn write_plan(plan: Plan) -> Text {
 
 fn write_mover(plan: Plan, mover: Mover) -> Text {
   start = if mover.start == 0 { "" } else { " start={clock(plan, mover.start)}" }
+  follows = mover.leader.map(id => " after={plan.movers[id].name}") else ""
   match mover.job {
     :crew(crew) => {
       stages = "setup={crew.setup}s work={crew.work}s clear={crew.clearing}s"
       abandon = crew.abandon_at.map(time => " abandon={clock(plan, time)}") else ""
-      "crew {mover.name} site={crew.site.first}-{crew.site.last} {stages}{start}{abandon}\n"
+      "crew {mover.name} site={crew.site.first}-{crew.site.last} {stages}{start}{abandon}{follows}\n"
     }
     :train(train) => {
       route = train.route.map(write_stop).join(",")
-      "train {mover.name} route={route} speed={write_speed(train.speed)}{start}\n"
+      "train {mover.name} route={route} speed={write_speed(train.speed)}{start}{follows}\n"
     }
   }
 }
