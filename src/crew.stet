@@ -45,6 +45,10 @@ pub fn run_crew(id: MoverId, crew: Crew) -> Outcome {
 
 // Abandons a crew that can never start. Even its protection is opened once and closed once.
 pub fn call_off(id: MoverId) -> Outcome {
+  claim Line.open.calls.size == 1 and Line.close.calls.size == 1
+  claim before Line.open(opened) { opened == id }
+  claim never uses Line except [Line.open, Line.close]
+
   protection = Line.open(id)
   Line.close(take protection)
   now = Dispatch.now()

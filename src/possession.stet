@@ -162,7 +162,15 @@ pub fn Possession.leave(edit self, train: MoverId) {
 }
 
 // A crew has finished when its site closes, and a train when it leaves.
-pub fn Possession.has_finished(self, mover: MoverId) -> Bool { @statuses[mover] is :closed | :gone }
+pub fn Possession.has_finished(self, mover: MoverId) -> Bool {
+  // One that has finished holds no section, and `reserve` won't give it another.
+  claim if result {
+    @statuses[mover] is not :unopened | :open | :booked
+      and every section: Int { @holder(section) != mover }
+  }
+
+  @statuses[mover] is :closed | :gone
+}
 
 // A site that's yet to open, or a train that's yet to enter, prevents the handback too.
 pub fn Possession.hand_back(self, now: Int) -> Handback? {

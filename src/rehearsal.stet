@@ -46,6 +46,23 @@ fn run_night(plan: Plan, is_regulated: Bool) -> Night {
 }
 
 fn run_mover(id: MoverId, plan: Plan) -> Outcome {
+  require id < plan.movers.size
+
+  // No train enters, and no crew goes on the track, before the one that it follows has finished.
+  claim before Line.reserve {
+    if plan.movers[id].leader is some(leader) { Line.has_finished(leader) returned true }
+  }
+
+  // Whether or not it ever starts, a crew has one protection, and a train leaves unless it's stuck.
+  claim if plan.movers[id].job is :crew(_) {
+    Line.open.calls.size == 1 and Line.close.calls.size == 1 and result.ending is not :stuck
+  } else {
+    Line.leave.calls.size == if result.ending is :stuck { 0 } else { 1 }
+  }
+
+  claim result.journal.holds.map(hold => hold.run) == Line.reserve.calls.map(call => call.args.run)
+  claim schedule.is_now(result.ended_at)
+
   mover = plan.movers[id]
   schedule.sleep_until(id, mover.start)
   if mover.leader is some(leader) {
