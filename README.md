@@ -50,6 +50,23 @@ and prints:
 
 It exits with 0 if the handback is on time, 1 if it's late or trains are deadlocked, 2 if the plan or the command line is wrong, and 3 if the report couldn't be written. If its reader goes away, as after `| head`, it ends quietly with 141.
 
+## Letting one job follow another
+
+A crew or a train with `after=NAME` doesn't start until that crew or train has finished. A train has finished when it leaves, and a crew when its site closes, **even if it was abandoned.** So if the ballast train is held up, this tamper is too:
+
+    train Tamper route=4,3(10min),4 speed=30km/h start=00:40 after=Ballast
+
+The follower starts at its own `start` or in the second when NAME finishes, whichever is later, even past `due`. It then goes on as if that had been its `start`, with or without `--regulate`. If it's late, the first line under it says by how much:
+
+    train Tamper: enters at 01:34:00, leaves at 01:47:00
+      starts 54min late, after train Ballast
+
+That time isn't a wait for track, so it names no holders and isn't listed under `Kept back`.
+
+NAME may be on any line, may have several followers, and may have an `after` of its own. A plan is refused if NAME isn't in it, or if jobs follow each other in a circle.
+
+A crew's `abandon` time doesn't move. If that has come by the time the crew starts, it opens and closes its protection in that second, and never goes on the track. Whoever follows a deadlocked train gets the line `never starts, as train Ballast never finishes`. A train then never enters, and a crew is abandoned.
+
 ## Keeping trains back
 
 Trains that meet head-on, or block each other's way back, are deadlocked, and the night has no handback. With `--regulate`, before or after the plan's name, trains are kept back as the person in charge would keep them, and there's always a handback. For these two, on four sections of 500m:
@@ -89,9 +106,11 @@ The track is one line of numbered sections. Lines and their fields may come in a
 | | `setup`, `work`, `clear` | How long each stage takes. The crew holds its site for all three. |
 | | [`start`] | When it opens its protection and asks for its site. The default is `from`. |
 | | [`abandon`] | If the work isn't finished by then, the crew stops, clears the site if it's on it, and closes its protection. |
+| | [`after`] | The name of a crew or a train that has to finish before this crew starts. |
 | `train NAME` | `route` | The sections where it enters, stops or turns, and leaves, with any unloading times in brackets, such as `11,14(35min),11`. It runs through the sections between them, and has to enter and leave at a limit. |
 | | `speed` | Such as `15km/h` or `10mph`. |
 | | [`start`] | When it's ready to enter. The default is `from`. |
+| | [`after`] | The name of a crew or a train that has to finish before this train starts. |
 
 A time is `23:30` or `23:30:15`, and a night may run past midnight. A duration is `45s`, `20min` or `1h30min`. Numbers are whole, and at most 4,294,967,295. A name is one word, and no two crews or trains share one. NOTES.md has the finer rules, such as who goes first.
 
@@ -113,8 +132,11 @@ Each proof covers one function or one mover's task. None says that a rehearsal e
 - A train that finishes has been at each of its stops, has released everything, and leaves once, from its last stop. A stuck train never leaves, and keeps its section if it had entered. The order of the stops in between is only tested.
 
 **Crews**
-- A crew's task that ends has opened one protection, its own, and closed one, whether or not it was abandoned. The protection is open all the time that it waits, works or clears.
+- A crew's task that ends has opened one protection, its own, and closed one, whether or not it was abandoned. The protection is open all the time that it waits for its site, works or clears.
 - A crew reserves only its own site, and spends no time on it unless that was granted.
+
+**Following**
+- No train enters, and no crew goes on the track, until the one that it follows has left or closed its site. That it starts as soon as it may, and that `after` is matched to the right crew or train, are only tested.
 
 **Keeping trains back**
 
@@ -146,10 +168,11 @@ The program panics, and prints no report, unless:
 
 ### Only tested
 
-These are tested on examples, and on generated plans with up to 8 sections and 20 movers, whose tracks, times and speeds all vary. They're run with and without `--regulate`.
-- The tasks running together. In many orders of the tasks, it's checked at every step that no section has two holders, that a train is never seen between taking a section and releasing its last, and that the handback would be refused until everyone is done.
-- The predicted times, who goes first, finding a deadlock, and that the order of the tasks changes nothing. They're compared with a plain second-by-second model.
+These are tested on examples, and on generated plans with up to 8 sections and 20 movers, whose tracks, times and speeds all vary. They're run with and without `--regulate`, and with and without `after`.
+- The tasks running together. In many orders of the tasks, it's checked at every step that no section has two holders, that a train is never seen between taking a section and releasing its last, that no follower is on the track before the one that it follows has finished, and that the handback would be refused until everyone is done.
+- The predicted times, when a follower starts, who goes first, finding a deadlock, and that the order of the tasks changes nothing. They're compared with a plain second-by-second model.
 - That a regulated night ends, with every train gone and a handback. Who's kept back, when and for whom is compared with that model, which looks for a way out by sending the trains out one at a time.
 - That the clock can't overflow. A plan is refused if its times could add up to more than 64 bits hold, and no generated night outlasts that sum.
-- That every second of a delay is put down to exactly those who were in the way, or else has exactly one "kept back" line.
-- Reading the plan, and writing the report. Each generated plan is written out and given to the command, whose whole report and exit code are compared with the model's. A script also checks every line of the report for 500 sections and 550 movers, and for a regulated night of 100 sections, 30 trains and 70 crews, which has to take under 5 seconds.
+- That a circle of followers is refused, and nothing else is taken for one. That's tried on every way in which five movers can follow each other.
+- That every second of a wait for track is put down to exactly those who were in the way, or else has exactly one "kept back" line.
+- Reading the plan, and writing the report. Each generated plan is written out and given to the command, whose whole report and exit code are compared with the model's. A script also checks every line of the report for 500 sections and 550 movers, for a chain of 5,000 followers, and for a regulated night of 100 sections, 30 trains and 70 crews, which has to take under 5 seconds.
