@@ -120,7 +120,9 @@ A time is `23:30` or `23:30:15`, and a night may run past midnight. A duration i
 
 ### Proved, for every input
 
-Each proof covers one function or one mover's task. None says that a rehearsal ends, or that it can't panic.
+A *mover* is a crew or a train, and a *run* is one or more adjoining sections. A train is *stuck* if it's deadlocked, or follows a train that's stuck.
+
+Each proof covers one function or one mover's task. None says that a rehearsal ends, or that it can't panic. **The predicted times, whether a train gets stuck, and the printing of the report are only tested.**
 
 **Sections**
 - A request for a run is granted exactly when the run is inside the limits and nobody holds any of it. It's then granted whole, with no gaps, and otherwise no section changes hands. So no request takes a section from its holder.
@@ -128,11 +130,11 @@ Each proof covers one function or one mover's task. None says that a rehearsal e
 - A crew holds sections only while its protection is open, and a train holds none once it has left.
 
 **Trains**
-- A train enters at its first stop, and moves to one adjoining section at a time. Whenever it waits, it has been granted every section that it reserved, and has released all of them but the latest. Tasks switch only at waits, so no other mover sees it on two sections, or between two.
+- A train enters at its first stop, and moves to one adjoining section at a time. It takes the next section and releases the last before any other mover can act, so it's never seen on two sections, or between two.
 - A train that finishes has been at each of its stops, has released everything, and leaves once, from its last stop. A stuck train never leaves, and keeps its section if it had entered. The order of the stops in between is only tested.
 
 **Crews**
-- A crew's task that ends has opened one protection, its own, and closed one, whether or not it was abandoned. The protection is open all the time that it waits for its site, works or clears.
+- By the time a crew is done, it has opened its protection once and closed it once, even if it was abandoned or never started. The protection is open all the time that it waits for its site, works or clears.
 - A crew reserves only its own site, and spends no time on it unless that was granted.
 
 **Following**
@@ -140,19 +142,19 @@ Each proof covers one function or one mover's task. None says that a rehearsal e
 
 **Keeping trains back**
 
-These take as given where each train stands and which sections it still has to run through. Keeping that up to date as the trains move is only tested.
-- A mover may go exactly when its sections are free and, for a train on a regulated night, the move leaves a way out. A train is never given a turn that leaves none, so the trains inside always have one.
-- The train that's found for a move with no way out is another one, on the rest of the mover's route, that couldn't leave whichever others went first. That it's the first along the route is only tested.
+What's proved is how a move is judged, given where each train stands and which sections it still has to run through. It's only tested that `--regulate` has every train's move judged, that those positions and routes are kept up to date, and that the report gives the answers.
+- A move is allowed exactly when its sections are free and, for a train, it leaves a way out. So the trains inside always have a way out. That a train goes as soon as it may is checked at run time.
+- When a train is kept back for another, that other is on the rest of its route, and the move really would shut it in. That it's the first along the route is only tested.
 - If any trains are inside, one of them has no train on the rest of its route, and isn't kept back from any move along it.
 
 **The handback and the overruns**
-- Asking for the handback succeeds exactly when every site is closed, every train has left and no section is held. So a crew or a train that's yet to start prevents it. The report has no other source for one.
-- A night has a handback exactly when no train is stuck. It's at the time when the last site closed or the last train left, or at `from` if there are none. Each mover takes that time from the clock after its last wait.
-- The overruns are exactly the stuck trains, and the sites and trains that close or leave after `due`, each by the right amount. That includes abandoned crews and deadlocked nights. Printing them is only tested.
-- A plan that's accepted is rehearsed. Unless the report is lost, the exit code is then 0 if there's no overrun, and otherwise 1. It's 2 if the plan can't be read or is refused.
+- Asking for the handback succeeds exactly when every site is closed, every train has left and no section is held. So a crew or a train that's yet to start prevents it. A handback can't be declared in any other way.
+- A night with a stuck train has no handback. On any other night, it's at the time when the last site closed or the last train left, or at `from` if the plan has no movers. That the line is clear by then is checked at run time.
+- The overruns are exactly the stuck trains, and the sites and trains that close or leave after `due`, each by the right amount. That includes abandoned crews and deadlocked nights.
+- A plan that's accepted is rehearsed. Unless the report is lost, the exit code is then 1 if there's an overrun, and otherwise 0, even if a crew was abandoned. It's 2 if the plan can't be read or is refused.
 
 **Delays**
-- A mover's journal lists just the runs that it was granted. Each cause that's found for a wait is the part of a hold in those journals that overlaps the wait, by at least a second. The journals' times, and that no cause is left out, are only tested.
+- A mover that's blamed for holding a section really was granted it, and by the recorded times, held it for the part of the wait that it's blamed for. That those times are right, and that no wait or holder is left out, are only tested.
 
 **The plan and the clock**
 - In a plan that's accepted, every site and route is inside the limits, every route begins and ends at a limit, and `start` and `abandon` are in order and inside the possession. That a good plan is accepted, and read as it was written, is only tested.
