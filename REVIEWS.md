@@ -32,3 +32,44 @@ None of these breaks a written rule, but each could mislead a planner. The plans
 5. **A night when the clocks go forward is an hour shorter than the program thinks.** With `from=23:30 due=05:30`, 5h 30min of work has "30min to spare", and would really be 30min late. README.md warns of it, but the report can't.
 6. **A plan that's cut short can pass.** examples/relaying.plan is 9min 36s late. Without its last line it has "19min to spare", and exits with 0. Nothing marks the end of a plan, so only the missing train shows it.
 7. **`--regulate` is slow with hundreds of trains that wait to enter.** Half of them run the whole line one way, and half the other. 200 trains on 500 sections take 5 s, and 500 on 1,000 take 87 s, against 0.7 s without the flag. That's far beyond a real night.
+
+## 2027-01-07, at a4f2770
+
+**No bug found.** This second review looked where the one above didn't.
+
+### What was tried
+- 6,000 random plans of up to 40 sections and 50 movers, with and without `--regulate`. Each mover's times, waits and holders were rebuilt from the plan and the printed report, and they all added up, with no section held twice.
+- Changes to those plans that should move no time: another `from`, the other lines and the fields shuffled among the movers' lines, and the track numbered backwards from 4,294,967,295. None did. Where there was a handback, replacing `after` with the `start` that it came to moved a time only as in case 2 below.
+- Doubled, shortened and misspelt options, about 45 odd durations, routes and times, and names with emoji, joiners, invisible characters and right-to-left text.
+- Signals during a rehearsal, an interrupt while reading, stopping and resuming, a terminal as input, and non-blocking pipes that stall for 12 s. One plan run 1,000 times, 16 at once, gave just one report with `--regulate` and one without.
+- Other large shapes. 1,000 crews on one section, a route of 100,000 stops, a convoy of 200 trains, 5,000 followers of one crew and a chain of 5,000 behind a deadlock each take under 1 s. 20,000 crews at once take 4 s.
+
+### For the owner to decide
+The plans are on the same track as above, with the same `from`, `due` and speed.
+
+1. **The order of the lines can decide whether there's a handback.**
+
+       train Rails route=1,4
+       train Ballast route=1,3(30min),1
+
+   This has "1h 24min to spare". With the two lines swapped, it deadlocks. NOTES.md gives a tie to the earlier line, but README.md says that lines "may come in any order", and the report doesn't say that its verdict hangs on a tie. Movers with no `start` are all ready at `from`, so ties are common.
+2. **Following a crew that has nothing to do isn't quite the same as a `start`.**
+
+       train Rails route=1,4 start=00:10 after=Permit
+       train Ballast route=1,3(30min),1 start=00:10
+       crew Permit site=4 start=00:10 setup=0s work=0s clear=0s
+
+   Permit closes at 00:10:00, so Rails doesn't start late. Yet it loses the tie to Ballast, and the night deadlocks. Without `after=Permit`, or if Permit works for the one second up to 00:10:00, the handback is at 00:46:00. NOTES.md has this rule, so it isn't counted as a bug. But the ticket and README.md say, with no exception, that a follower goes on as if that time had been its `start`.
+3. **A `#` in the middle of a word starts a comment.** With trains Ballast and Ballast2, a line that ends `after=Ballast#2 start=01:55` is accepted. It follows Ballast, its `start` is dropped, and the night has "25min to spare". Should a `#` that has no space before it be refused?
+4. **Swapping `from` and `due` can turn a late night into a good one.** Seven hours of work with `from=23:30 due=05:30` is "1h late". With `from=05:30 due=23:30`, and no `start` or `abandon` to be refused, it has "11h to spare" and exits with 0.
+5. **`--regulate` can make a night late that's on time without it.**
+
+       train Spoil route=4,3(30min),4(1h),1
+       train Ballast route=1,2(35min),3,1
+
+   This has "24min to spare" and no waits. With the flag it's "13min late". README.md and `--help` warn that the test is cautious, but the report doesn't say when keeping a train back was needless.
+6. **A crew behind a deadlock can be listed as an overrun because of an unrelated crew.** To case 1's deadlocked plan, add `crew Weld site=2 start=00:10 setup=0s work=10min clear=0s`. Weld is abandoned at 00:33:00. Add two hours of work on section 4 from 00:10, and Weld "closes at 02:10:00, 10min late". NOTES.md has this rule, and the headline does say "No handback".
+
+Two smaller things:
+- A regulated report can have no `Kept back` list even though the night deadlocks without the flag, as 71 of the 6,000 plans did. One such plan is ten minutes of work on section 1, with trains on `4,1` and `1,4`. That follows from what the owner settled about a train that only gives way, and README.md warns of it.
+- NOTES.md says that a line with a lone CR or another such break in it is refused. A spare CR or form feed at either end of a line is accepted, on purpose (db97eca), and hides nothing.
