@@ -520,3 +520,39 @@ test "a late start isn't part of being kept back" with scenarios {
 
     """)
 }
+
+fn four_sections(movers: Str) -> Text { plan_on(4, "from=00:00 due=02:00", movers) }
+
+test "a # inside a word is refused, and doesn't throw away the rest of its line" with scenarios {
+  mistyped = four_sections("""
+    train Ballast route=1,4 speed=30km/h
+    train Ballast2 route=1,3(30min),1 speed=30km/h start=00:10
+    crew Weld site=4 setup=5min work=20min clear=5min after=Ballast#2 start=01:55
+    """)
+  unspaced = four_sections("crew Weld site=4 setup=5min work=20min clear=5min# start=01:55")
+  message = "a # needs a space before it to start a comment"
+  with_tool(() => {
+    expect run_command("", input: mistyped) == refused("line 8: {message}")
+    expect run_command("", input: unspaced) == refused("line 6: {message}")
+  })
+}
+
+test "a # that begins a word starts a comment, in which a # means nothing" with scenarios {
+  plan = "#Week 41, item#7\n" + four_sections("""
+      ## trains
+    train Ballast route=1,4 speed=30km/h\t#wagons#1 to#9 start=01:59
+    crew Weld site=4 setup=5min work=20min clear=5min after=Ballast #2 start=01:55
+    #
+    """)
+  expect_report("", plan, exit_code: 0, report: """
+    Handback at 00:34:00, with 1h 26min to spare (due by 02:00:00)
+
+    Sites
+      crew Weld: section 4, opens at 00:04:00, on track at 00:04:00, closes at 00:34:00
+        starts 4min late, after train Ballast
+
+    Trains
+      train Ballast: enters at 00:00:00, leaves at 00:04:00
+
+    """)
+}
