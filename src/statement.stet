@@ -30,13 +30,31 @@ pub fn parse_statements(input: [u8]) -> List<Statement> {
       fail PlanError { line, message: "a line has to end with LF or CR LF" }
     }
 
-    (content, _) = bytes.cut('#')
+    content = strip_comment(line, bytes)
     text = content.utf8() else fail PlanError { line, message: "the line isn't UTF-8" }
     words = text.words().list()
     if not words.is_empty() { statements.push(parse_statement(line, words)) }
   }
 
   statements
+}
+
+spec fn begins_word(bytes: [u8], at: Int) -> Bool { at == 0 or bytes[at - 1].is_space() }
+
+fn strip_comment(_line: Int, bytes: [u8]) -> [u8] {
+  // Nothing is skipped unless it follows a # that begins a word, and no comment is left in.
+  claim if succeeds {
+    end = result.size
+    result == bytes[..end]
+      and not result.has('#')
+      and (end == bytes.size or (bytes[end] == '#' and begins_word(bytes, end)))
+  }
+
+  // Only the first # matters, since any others are inside the comment.
+  claim fails == (bytes.find('#') is some(first) and not begins_word(bytes, first))
+
+  (content, _) = bytes.cut('#')
+  content
 }
 
 fn parse_statement(line: Int, words: [Str]) -> Statement {

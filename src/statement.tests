@@ -63,6 +63,25 @@ test refusal {
   [0xff]                 => "1: the line isn't UTF-8"
 }
 
+fn reading(input: Str) -> Text {
+  statements = parse_statements(input) catch e { return "{e.line else 0}: {e.message}" }
+  "{statements}"
+}
+
+test "wherever a # is put, each word before a comment is read, or else the line is refused" {
+  line = each("", "possession due=02:00", "section 12", "crew Wé site=4 after=B2", "train B2")
+  gap = each("", " ", "\t", "\u{a0}")
+  ending = each("", "#", " # note", "\r")
+  chars = line.char_list().map(char => "{char}")
+  for at in 0..=chars.size {
+    marked = "{chars[..at].join("")}{gap}#{chars[at..].join("")}{ending}"
+    words = marked.words().list()
+    meant = words[..words.find_where(word => word.starts_with("#")) else words.size].join(" ")
+    refused = "2: a # needs a space before it to start a comment"
+    expect reading("\n{marked}") == if meant.has('#') { refused } else { reading("\n{meant}") }
+  }
+}
+
 test "a field may be missing only if it's optional, and is never allowed to be malformed" {
   statement = parse_statements("crew A site=3 work=x")[0]
   expect statement.required("site", "a number", text => text.to_int()) == 3
