@@ -15,7 +15,8 @@
 8. A regulated night never deadlocks: every train leaves, and there's always a handback.
 9. No train is kept back from a move that leaves a way out.
 10. No train enters, and no crew goes on the track, before the one that it follows has finished.
-11. A plan without `after` gets the same report as it did before there was such a field.
+11. A plan without `after` gets the same report as it did before there was such a field, unless it's refused for a `#` that doesn't begin a word.
+12. Nothing in a plan is skipped as a comment unless it follows a `#` that begins a word.
 
 ## Other rules
 - The track has no junctions or loops. Section n adjoins n + 1, and a train fits in one section.

@@ -94,7 +94,7 @@ A "kept back" line names the first train along the route that the move would shu
 
 ## Writing a plan
 
-The track is one line of numbered sections. Lines and their fields may come in any order, and `#` starts a comment. Lines end with LF or CR LF. Fields in brackets are optional.
+The track is one line of numbered sections. Lines and their fields may come in any order. Lines end with LF or CR LF. Fields in brackets are optional.
 
 | Line | Field | Meaning |
 |-|-|-|
@@ -113,6 +113,8 @@ The track is one line of numbered sections. Lines and their fields may come in a
 | | [`after`] | The name of a crew or a train that has to finish before this train starts. |
 
 A time is `23:30` or `23:30:15`, and a night may run past midnight. A duration is `45s`, `20min` or `1h30min`. Numbers are whole, and at most 4,294,967,295. A name is one word, and no two crews or trains share one. NOTES.md has the finer rules, such as who goes first.
+
+A `#` that begins a word starts a comment, which runs to the end of the line. If a line's first `#` is in the middle or at the end of a word, as in `after=Ballast#2`, the plan is refused, so no name can have one. Inside a comment, a `#` means nothing.
 
 **Take care on a night when the clocks change.** A plan has no date, so 23:30 to 05:30 always counts as six hours. When the clocks go forward there are really only five, and a handback that's reported as on time may be up to an hour late. When they go back there are seven. On either night, write every time, including `due`, as the clock would show it without the change, and read the report's times the same way.
 
@@ -158,6 +160,7 @@ What's proved is how a move is judged, given where each train stands and which s
 
 **The plan and the clock**
 - In a plan that's accepted, every site and route is inside the limits, every route begins and ends at a limit, and `start` and `abandon` are in order and inside the possession. That a good plan is accepted, and read as it was written, is only tested.
+- A line is cut short only at its first `#`, and only if that begins a word. If it doesn't, the line is refused. Splitting the plan into lines, and reading what's left of each, are only tested.
 - The clock never goes back, or past a time that a mover is waiting for.
 
 ### Checked at run time

@@ -16,7 +16,7 @@ pub data Statement { line: Int, kind: Kind, name: Text, fields: Map<Text, Text> 
 // An editor may show any of these as the end of a line.
 const other_line_breaks: List<Text> = ["\r", "\u{b}", "\u{c}", "\u{85}", "\u{2028}", "\u{2029}"]
 
-// Skips blank lines, and comments, which run from a # to the end of the line.
+// Skips blank lines, and comments, which run from a # that begins a word to the end of the line.
 pub fn parse_statements(input: [u8]) -> List<Statement> {
   var statements = List<Statement>(), line = 0
   for written in input.split('\n') {
@@ -41,7 +41,7 @@ pub fn parse_statements(input: [u8]) -> List<Statement> {
 
 spec fn begins_word(bytes: [u8], at: Int) -> Bool { at == 0 or bytes[at - 1].is_space() }
 
-fn strip_comment(_line: Int, bytes: [u8]) -> [u8] {
+fn strip_comment(line: Int, bytes: [u8]) -> [u8] {
   // Nothing is skipped unless it follows a # that begins a word, and no comment is left in.
   claim if succeeds {
     end = result.size
@@ -53,7 +53,11 @@ fn strip_comment(_line: Int, bytes: [u8]) -> [u8] {
   // Only the first # matters, since any others are inside the comment.
   claim fails == (bytes.find('#') is some(first) and not begins_word(bytes, first))
 
-  (content, _) = bytes.cut('#')
+  (content, some(_)) = bytes.cut('#') else return bytes
+  if content.last() is some(previous) and not previous.is_space() {
+    fail PlanError { line, message: "a # needs a space before it to start a comment" }
+  }
+
   content
 }
 
