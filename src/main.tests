@@ -556,3 +556,99 @@ test "a # that begins a word starts a comment, in which a # means nothing" with 
 
     """)
 }
+
+test "a crew whose leader finishes too late isn't said to have waited for its site" with scenarios {
+  plan = four_sections("""
+    train Ballast route=1,3(2h10min),1 speed=30km/h
+    crew Weld site=4 setup=5min work=10min clear=5min abandon=01:30 after=Ballast
+    """)
+  expect_report("night.plan", plan, exit_code: 1, report: """
+    Handback at 02:15:00, 15min late (due by 02:00:00)
+
+    Overruns
+      train Ballast: leaves at 02:15:00, 15min late
+      crew Weld: site on section 4 closes at 02:15:00, 15min late
+
+    Abandoned
+      crew Weld: at 02:15:00, as train Ballast finishes too late for it to start
+
+    Sites
+      crew Weld: section 4, opens at 02:15:00, closes at 02:15:00
+        starts 2h 15min late, after train Ballast
+
+    Trains
+      train Ballast: enters at 00:00:00, leaves at 02:15:00
+
+    """)
+}
+
+test "a leader is too late from the very second of its follower's abandon time" with scenarios {
+  plan = four_sections("""
+    crew Dig site=1 setup=5min work=20min clear=5min
+    crew Drains site=3 setup=5min work=50min clear=5min
+    crew Clip site=3 setup=5min work=10min clear=5min abandon=00:30 after=Dig
+    crew Paint site=2 setup=5min work=10min clear=5min abandon=00:30:01 after=Dig
+    crew Weld site=3 setup=5min work=10min clear=5min abandon=00:30:01 after=Dig
+    crew Grind site=4 setup=5min work=10min clear=5min abandon=00:20 after=Clip
+    """)
+  expect_report("--regulate", plan, exit_code: 0, report: """
+    Handback at 01:00:00, with 1h to spare (due by 02:00:00)
+
+    Abandoned
+      crew Clip: at 00:30:00, as crew Dig finishes too late for it to start
+      crew Paint: at 00:30:01, while setting up
+      crew Weld: at 00:30:01, while waiting for its site
+      crew Grind: at 00:30:00, as crew Clip finishes too late for it to start
+
+    Sites
+      crew Dig: section 1, opens at 00:00:00, on track at 00:00:00, closes at 00:30:00
+      crew Drains: section 3, opens at 00:00:00, on track at 00:00:00, closes at 01:00:00
+      crew Clip: section 3, opens at 00:30:00, closes at 00:30:00
+        starts 30min late, after crew Dig
+      crew Paint: section 2, opens at 00:30:00, on track at 00:30:00, closes at 00:35:01
+        starts 30min late, after crew Dig
+      crew Weld: section 3, opens at 00:30:00, closes at 00:30:01
+        starts 30min late, after crew Dig
+        waits 1s for section 3
+          00:30:00 to 00:30:01: crew Drains holds section 3
+      crew Grind: section 4, opens at 00:30:00, closes at 00:30:00
+        starts 30min late, after crew Clip
+
+    """)
+}
+
+test "a crew that follows a stuck train keeps its reason, and may be too late for the next"
+    with scenarios {
+  plan = four_sections("""
+    train Ballast route=1,3(30min),1 speed=30km/h
+    train Spoil route=1,4 speed=30km/h start=00:05
+    crew Weld site=4 setup=5min work=20min clear=5min abandon=00:15 after=Ballast
+    crew Grind site=4 setup=5min work=10min clear=5min abandon=00:20 after=Weld
+    """)
+  expect_report("", plan, exit_code: 1, report: """
+    No handback: trains are deadlocked (due by 02:00:00)
+
+    Overruns
+      train Ballast: never leaves section 3
+      train Spoil: never leaves section 2
+
+    Abandoned
+      crew Weld: at 00:33:00, as the train that it follows never finishes
+      crew Grind: at 00:33:00, as crew Weld finishes too late for it to start
+
+    Sites
+      crew Weld: section 4, opens at 00:33:00, closes at 00:33:00
+        never starts, as train Ballast never finishes
+      crew Grind: section 4, opens at 00:33:00, closes at 00:33:00
+        starts 33min late, after crew Weld
+
+    Trains
+      train Ballast: enters at 00:00:00, never leaves section 3
+        waits in vain for section 2
+          00:33:00 onward: train Spoil holds section 2
+      train Spoil: enters at 00:05:00, never leaves section 2
+        waits in vain for section 3
+          00:07:00 onward: train Ballast holds section 3
+
+    """)
+}
