@@ -1,5 +1,6 @@
 import ./plan_file { parse_plan }
 import ./rehearsal { rehearse }
+import ./samples { Sample, plans_with_followers }
 
 // At 6km/h, each section takes a minute.
 const track = """
@@ -287,4 +288,63 @@ test "a crew that starts after its abandon time opens and closes, and never goes
 
       Trains
       """)
+}
+
+// Returns the crew's time and reason, if the report lists it as abandoned.
+fn abandonment(lines: [Str], crew: Mover) -> (Text, Text)? {
+  listed = try lines.filter_map(line => line.strip_prefix("  crew {crew.name}: at ")).first()
+  (time, reason) = listed.cut_text(", ")
+  (time, try reason)
+}
+
+// Returns the lines that are indented below the crew's own, under Sites.
+fn details_of(lines: [Str], crew: Mover) -> [Str] {
+  at = lines.find_where(line => line.starts_with("  crew {crew.name}: section"))
+    else panic("every crew is under Sites")
+  below = lines[at + 1..]
+  below[..below.find_where(line => not line.starts_with("    ")) else below.size]
+}
+
+// Returns the one that the crew follows, if that finished at or after the crew's abandon time.
+fn late_leader(generated: Plan, night: Night, crew: Mover) -> Mover? {
+  :crew(job) = crew.job else return none
+  leader = try crew.leader
+  outcome = night.outcomes[leader]
+  if outcome.ending is :stuck or outcome.ended_at < try job.abandon_at { return none }
+  generated.movers[leader]
+}
+
+fn expect_true_reasons(generated: Plan, night: Night) {
+  text = report(generated, night)
+  lines = text.lines()
+  for mover in generated.movers {
+    leader = late_leader(generated, night, mover)
+    (time, reason) = abandonment(lines, mover) else {
+      expect leader is none
+      continue
+    }
+
+    if reason == "while waiting for its site" {
+      details = details_of(lines, mover)
+      expect details.any(line => line.starts_with("    waits "))
+      expect details.any(line => line.contains(" to {time}: ") and line.contains(" holds section"))
+    }
+
+    if leader is some(late) {
+      expect reason == "as {title(late)} finishes too late for it to start"
+    } else {
+      expect not reason.contains("too late")
+    }
+  }
+}
+
+test "a crew is abandoned for a wait that's shown with its holder, or for a leader that was late" (
+  sample: Sample,
+  seed: u32,
+) {
+  for generated in plans_with_followers(sample, seed) {
+    for is_regulated in [false, true] {
+      expect_true_reasons(generated, rehearse(generated, is_regulated))
+    }
+  }
 }
