@@ -17,6 +17,7 @@
 10. No train enters, and no crew goes on the track, before the one that it follows has finished.
 11. A plan without `after` gets the same report as it did before there was such a field, unless it's refused for a `#` that doesn't begin a word.
 12. Nothing in a plan is skipped as a comment unless it follows a `#` that begins a word.
+13. A crew is listed as abandoned "while waiting for its site" only if the report shows that wait, and who held the site.
 
 ## Other rules
 - The track has no junctions or loops. Section n adjoins n + 1, and a train fits in one section.
@@ -55,6 +56,5 @@ With `after=NAME`:
 - A late start has one line, ahead of the mover's waits. It isn't a wait for track, so it has no holders' lines and isn't under `Kept back`.
 - NAME is compared as other names are. A plan is refused if NAME isn't a crew or a train in it, or if movers follow each other in a circle, or one follows itself.
 - A crew that has nothing to do finishes only once it has had its turn, so its follower can't go ahead of those who went earlier in that second.
-- A crew that starts at or after its `abandon` time opens and closes its protection in that second, and is listed as abandoned then, while waiting for its site.
 - Whoever follows a train that never leaves never starts. A train then never enters, and overruns. A crew is abandoned once nothing else is left to happen, whatever its `abandon` time, and opens and closes its protection in that second.
 - The followers of a crew that's abandoned because of a deadlock go on with the track that's left. They aren't named as holding up a wait that was given up before they took their sections.

@@ -65,7 +65,11 @@ That time isn't a wait for track, so it names no holders and isn't listed under 
 
 NAME may be on any line, may have several followers, and may have an `after` of its own. A plan is refused if NAME isn't in it, or if jobs follow each other in a circle.
 
-A crew's `abandon` time doesn't move. If that has come by the time the crew starts, it opens and closes its protection in that second, and never goes on the track. Whoever follows a deadlocked train gets the line `never starts, as train Ballast never finishes`. A train then never enters, and a crew is abandoned.
+A crew's `abandon` time doesn't move. If NAME finishes at or after that time, the crew opens and closes its protection in the second when NAME finishes, and never goes on the track. `Abandoned` then names the one that it follows directly:
+
+    crew Weld: at 02:15:00, as train Ballast finishes too late for it to start
+
+Whoever follows a deadlocked train gets the line `never starts, as train Ballast never finishes`. A train then never enters, and a crew is abandoned.
 
 ## Keeping trains back
 
@@ -180,4 +184,5 @@ These are tested on examples, and on generated plans with up to 8 sections and 2
 - That the clock can't overflow. A plan is refused if its times could add up to more than 64 bits hold, and no generated night outlasts that sum.
 - That a circle of followers is refused, and nothing else is taken for one. That's tried on every way in which five movers can follow each other.
 - That every second of a wait for track is put down to exactly those who were in the way, or else has exactly one "kept back" line.
+- That a crew is abandoned "while waiting for its site" only if the report shows that wait and a holder, and that the one it follows is called too late exactly when that finished at or after the crew's `abandon` time.
 - Reading the plan, and writing the report. Each generated plan is written out and given to the command, whose whole report and exit code are compared with the model's. A script also checks every line of the report for 500 sections and 550 movers, for a chain of 5,000 followers, and for a regulated night of 100 sections, 30 trains and 70 crews, which has to take under 5 seconds.

@@ -26,15 +26,18 @@ pub fn run_crew(id: MoverId, crew: Crew) -> Outcome {
   var journal = Journal { started_at: Dispatch.now() }
   protection = Line.open(id)
 
-  // A follower may start after its abandon time, and then gives up at once.
-  give_up_at = crew.abandon_at.map(cutoff => max(cutoff, Dispatch.now()))
-  ending = match journal.wait_for_turn(id, crew.site, give_up_at) {
-    :alarm => Ending.abandoned(:waiting, Dispatch.now())
-    :deadlock => :abandoned(:deadlocked, Dispatch.now())
-    :turn => {
-      if not Line.reserve(id, crew.site) { panic("a site is free on its crew's turn") }
-      journal.begin_hold(crew.site)
-      occupy_site(id, crew)
+  // A follower may start at or after its abandon time, and then gives up at once.
+  ending = if crew.abandon_at is some(cutoff) and cutoff <= Dispatch.now() {
+    Ending.abandoned(:too_late, Dispatch.now())
+  } else {
+    match journal.wait_for_turn(id, crew.site, give_up_at: crew.abandon_at) {
+      :alarm => Ending.abandoned(:waiting, Dispatch.now())
+      :deadlock => :abandoned(:deadlocked, Dispatch.now())
+      :turn => {
+        if not Line.reserve(id, crew.site) { panic("a site is free on its crew's turn") }
+        journal.begin_hold(crew.site)
+        occupy_site(id, crew)
+      }
     }
   }
 

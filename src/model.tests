@@ -115,6 +115,12 @@ fn settle_a_start(edit actors: List<Actor>, plan: Plan, now: Int) -> Bool {
     } else {
       actors[id].journal.started_at = now
       actors[id].ready_at = now
+      if mover.leader is some(leader)
+          and actors[leader].ended_at is some(finished_at)
+          and cutoff_of(mover) is some(cutoff)
+          and finished_at >= cutoff {
+        actors[id].give_up(:too_late, now)
+      }
     }
 
     return true

@@ -61,8 +61,10 @@ fn overrun_line(plan: Plan, mover: Mover, outcome: Outcome) -> Text {
 
 fn abandoned_line(plan: Plan, mover: Mover, outcome: Outcome) -> Text {
   :abandoned(stage, at) = outcome.ending else return ""
-  why = match stage {
+  leader = mover.leader.map(id => kind_and_name(plan.movers[id])) else "nobody"
+  why: Text = match stage {
     :unstarted => "as the train that it follows never finishes"
+    :too_late => "as {leader} finishes too late for it to start"
     :waiting => "while waiting for its site"
     :deadlocked => "as a deadlocked train is on its site"
     :setup => "while setting up"

@@ -7,8 +7,9 @@ import ./schedule { Dispatch, KeptBack, Seconds, Wake }
 // A time for which a run was held or waited for. `until` is none if a deadlock means it never ends.
 pub data Spell { run: Run, from: Seconds, until: Seconds? }
 
-// How far a crew had got when it was abandoned. It's `unstarted` if its leader never finishes.
-pub type Stage = unstarted | waiting | deadlocked | setup | work
+// How far a crew had got when it was abandoned. It's `unstarted` if its leader never finishes,
+// and `too_late` if its leader finishes at or after its abandon time.
+pub type Stage = unstarted | too_late | waiting | deadlocked | setup | work
 
 pub type Ending =
   | completed

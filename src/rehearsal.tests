@@ -189,8 +189,8 @@ fn follow_until(cutoff: u8) -> (Ending, Int, Seconds?) {
 }
 
 test follow_until {
-  50  => (:abandoned(:waiting, 130), 130, 130)
-  130 => (:abandoned(:waiting, 130), 130, 130)
+  50  => (:abandoned(:too_late, 130), 130, 130)
+  130 => (:abandoned(:too_late, 130), 130, 130)
   131 => (:abandoned(:setup, 131), 151, 151)
 }
 

@@ -18,7 +18,8 @@ pub fn report(plan: Plan, night: Night) -> Text {
   for id, mover in plan.movers {
     outcome = night.outcomes[id]
     if outcome.ending is :abandoned(stage, at) {
-      abandoned.add("  {title(mover)}: at {clock(plan.window, at)}, {describe_stage(stage)}\n")
+      reason = describe_stage(plan, mover, stage)
+      abandoned.add("  {title(mover)}: at {clock(plan.window, at)}, {reason}\n")
     }
 
     edit details = if mover.job is :crew(_) { sites } else { trains }
@@ -78,12 +79,18 @@ fn describe_stuck(outcome: Outcome) -> Text {
   "never leaves {show_run(hold.run)}"
 }
 
-table describe_stage(stage: Stage) -> Str {
-  :unstarted  => "as the train that it follows never finishes"
-  :waiting    => "while waiting for its site"
-  :deadlocked => "as a deadlocked train is on its site"
-  :setup      => "while setting up"
-  :work       => "with its work unfinished"
+fn describe_stage(plan: Plan, mover: Mover, stage: Stage) -> Text {
+  match stage {
+    :unstarted => "as the train that it follows never finishes"
+    :too_late => {
+      leader = mover.leader else panic("a crew's own start is before its abandon time")
+      "as {title(plan.movers[leader])} finishes too late for it to start"
+    }
+    :waiting => "while waiting for its site"
+    :deadlocked => "as a deadlocked train is on its site"
+    :setup => "while setting up"
+    :work => "with its work unfinished"
+  }
 }
 
 // Lists the waits in which a train was kept back, by when they began and then in the plan's order.

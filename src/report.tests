@@ -280,7 +280,7 @@ test "a crew that starts after its abandon time opens and closes, and never goes
     """)
     .contains("""
       Abandoned
-        crew A: at 00:30:00, while waiting for its site
+        crew A: at 00:30:00, as train Ballast finishes too late for it to start
 
       Sites
         crew A: section 3, opens at 00:30:00, closes at 00:30:00
