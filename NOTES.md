@@ -21,7 +21,6 @@
 
 ## Other rules
 - The track has no junctions or loops. Section n adjoins n + 1, and a train fits in one section.
-- Of the movers that may go, the one that has waited longest goes first, and on a tie, the one that's earlier in the plan.
 - A crew's protection opens at its start time, before it asks for its site, and is closed even if it never gets the site. It's the reservation that keeps trains out, so a train may run through a site whose crew is waiting.
 - A waiting crew holds none of its site and doesn't keep its place, so later movers may take parts of it and keep the crew waiting. That can happen even in the second when its whole site is released, because a train lets go of its rear section only on its own turn.
 - A section that's released can be taken in the same second.
@@ -52,9 +51,8 @@ With `--regulate`:
 
 With `after=NAME`:
 - A train has finished when it leaves, and a crew when its site closes, even if it was abandoned.
-- The follower starts at its own `start` or in the second when NAME finishes, whichever is later, even past `due`. It goes on as if that had been its `start`, so its waiting, and its place in a queue, count from then.
+- The follower starts at its own `start` or in the second when NAME finishes, whichever is later, even past `due`. Its waiting, and its place in a queue, count from then.
 - A late start has one line, ahead of the mover's waits. It isn't a wait for track, so it has no holders' lines and isn't under `Kept back`.
 - NAME is compared as other names are. A plan is refused if NAME isn't a crew or a train in it, or if movers follow each other in a circle, or one follows itself.
-- A crew that has nothing to do finishes only once it has had its turn, so its follower can't go ahead of those who went earlier in that second.
 - Whoever follows a train that never leaves never starts. A train then never enters, and overruns. A crew is abandoned once nothing else is left to happen, whatever its `abandon` time, and opens and closes its protection in that second.
 - The followers of a crew that's abandoned because of a deadlock go on with the track that's left. They aren't named as holding up a wait that was given up before they took their sections.

@@ -50,18 +50,35 @@ and prints:
 
 It exits with 0 if the handback is on time, 1 if it's late or trains are deadlocked, 2 if the plan or the command line is wrong, and 3 if the report couldn't be written. If its reader goes away, as after `| head`, it ends quietly with 141.
 
+## Who goes first
+
+Of the crews and trains that may take their sections, the one that has waited longest goes first. **On a tie, the one on the earlier line of the plan goes first, and that can decide whether there's a handback.** Ties are common, since all those with no `start` or `after` are ready at `from`. On four sections of 500m, from 00:00 and due at 02:00, these two have 1h 24min to spare:
+
+    train Rails route=1,4 speed=30km/h
+    train Ballast route=1,3(30min),1 speed=30km/h
+
+With the two lines swapped, Ballast enters first, Rails blocks its way back, and they're deadlocked.
+
 ## Letting one job follow another
 
 A crew or a train with `after=NAME` doesn't start until that crew or train has finished. A train has finished when it leaves, and a crew when its site closes, **even if it was abandoned.** So if the ballast train is held up, this tamper is too:
 
     train Tamper route=4,3(10min),4 speed=30km/h start=00:40 after=Ballast
 
-The follower starts at its own `start` or in the second when NAME finishes, whichever is later, even past `due`. It then goes on as if that had been its `start`, with or without `--regulate`. If it's late, the first line under it says by how much:
+The follower starts at its own `start` or in the second when NAME finishes, whichever is later, even past `due`. It then goes on as if that had been its `start`, with or without `--regulate`, unless NAME is a crew with nothing to do (see below). If it's late, the first line under it says by how much:
 
     train Tamper: enters at 01:34:00, leaves at 01:47:00
       starts 54min late, after train Ballast
 
 That time isn't a wait for track, so it names no holders and isn't listed under `Kept back`.
+
+**The follower of a crew with nothing to do can lose a tie that the same `start` would win.** A crew whose `setup`, `work` and `clear` are all `0s` finishes only once it has had its turn, so its follower can't go ahead of those who went earlier in that second. On the same four sections, Ballast has its turn before Permit, and so enters ahead of Rails, and the night deadlocks:
+
+    train Rails route=1,4 speed=30km/h start=00:10 after=Permit
+    train Ballast route=1,3(30min),1 speed=30km/h start=00:10
+    crew Permit site=4 start=00:10 setup=0s work=0s clear=0s
+
+Without `after=Permit`, or with Permit's line above Ballast's, Rails goes first and there's a handback.
 
 NAME may be on any line, may have several followers, and may have an `after` of its own. A plan is refused if NAME isn't in it, or if jobs follow each other in a circle.
 
@@ -98,7 +115,7 @@ A "kept back" line names the first train along the route that the move would shu
 
 ## Writing a plan
 
-The track is one line of numbered sections. Lines and their fields may come in any order. Lines end with LF or CR LF. Fields in brackets are optional.
+The track is one line of numbered sections. A line's fields may come in any order. Lines are accepted in any order too, but **the order of the crews and trains matters,** since [the earlier line wins a tie](#who-goes-first). Lines end with LF or CR LF. Fields in brackets are optional.
 
 | Line | Field | Meaning |
 |-|-|-|
@@ -116,7 +133,7 @@ The track is one line of numbered sections. Lines and their fields may come in a
 | | [`start`] | When it's ready to enter. The default is `from`. |
 | | [`after`] | The name of a crew or a train that has to finish before this train starts. |
 
-A time is `23:30` or `23:30:15`, and a night may run past midnight. A duration is `45s`, `20min` or `1h30min`. Numbers are whole, and at most 4,294,967,295. A name is one word, and no two crews or trains share one. NOTES.md has the finer rules, such as who goes first.
+A time is `23:30` or `23:30:15`, and a night may run past midnight. A duration is `45s`, `20min` or `1h30min`. Numbers are whole, and at most 4,294,967,295. A name is one word, and no two crews or trains share one. NOTES.md has the finer rules.
 
 A `#` that begins a word starts a comment, which runs to the end of the line. If a line's first `#` is in the middle or at the end of a word, as in `after=Ballast#2`, the plan is refused, so no name can have one. Inside a comment, a `#` means nothing.
 

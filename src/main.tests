@@ -652,3 +652,54 @@ test "a crew that follows a stuck train keeps its reason, and may be too late fo
 
     """)
 }
+
+test "the earlier line wins a tie, which can decide whether there's a handback" with scenarios {
+  rails = "train Rails route=1,4 speed=30km/h"
+  ballast = "train Ballast route=1,3(30min),1 speed=30km/h"
+  with_tool(() => {
+    expect run_command("", input: four_sections("{rails}\n{ballast}")).stdout
+      .starts_with("Handback at 00:36:00, with 1h 24min to spare")
+    expect run_command("", input: four_sections("{ballast}\n{rails}")).stdout
+      .starts_with("No handback: trains are deadlocked")
+  })
+}
+
+test "the follower of a crew with nothing to do can lose a tie that its start would win"
+    with scenarios {
+  plan = four_sections("""
+    train Rails route=1,4 speed=30km/h start=00:10 after=Permit
+    train Ballast route=1,3(30min),1 speed=30km/h start=00:10
+    crew Permit site=4 start=00:10 setup=0s work=0s clear=0s
+    """)
+  expect_report("", plan, exit_code: 1, report: """
+    No handback: trains are deadlocked (due by 02:00:00)
+
+    Overruns
+      train Rails: never leaves section 2
+      train Ballast: never leaves section 3
+
+    Sites
+      crew Permit: section 4, opens at 00:10:00, on track at 00:10:00, closes at 00:10:00
+
+    Trains
+      train Rails: enters at 00:11:00, never leaves section 2
+        waits 1min for section 1
+          00:10:00 to 00:11:00: train Ballast holds section 1
+        waits in vain for section 3
+          00:13:00 onward: train Ballast holds section 3
+      train Ballast: enters at 00:10:00, never leaves section 3
+        waits in vain for section 2
+          00:43:00 onward: train Rails holds section 2
+
+    """)
+}
+
+test "that follower wins the tie with no after, or if the crew has its turn first" with scenarios {
+  rails = "train Rails route=1,4 speed=30km/h start=00:10"
+  ballast = "train Ballast route=1,3(30min),1 speed=30km/h start=00:10"
+  permit = "crew Permit site=4 start=00:10 setup=0s work=0s clear=0s"
+  movers = each("{rails}\n{ballast}\n{permit}", "{rails} after=Permit\n{permit}\n{ballast}")
+  with_tool(() => {
+    expect run_command("", input: four_sections(movers)).stdout.starts_with("Handback at 00:46:00")
+  })
+}
