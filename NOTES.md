@@ -1,8 +1,7 @@
 # Notes
 
 ## Open questions about the spec
-- **What if a crew's `abandon` time comes before the one that it follows has finished?** It still starts when that one finishes, as the ticket says, and is abandoned in that second without going on the track. Closing its site at the `abandon` time would let its own followers in ahead of the job that it was waiting for.
-- **What if the one that's followed is a deadlocked train?** The follower never starts, and the report says so. A crew still opens and closes its protection, as rule 4 demands. That counts as finishing, so whoever follows that crew does start, on a night that has no handback anyway.
+None.
 
 ## Rules that must always hold
 1. No section is ever held by two movers at once.
@@ -35,7 +34,7 @@
 - A plan has no date, so 23:30 to 05:30 is six hours even on a night when the clocks change.
 - `start` and `abandon` have to lie between `from` and `due`, and `abandon` has to be after `start`. A possession is shorter than 24 hours, and a predicted time that's 24 hours or more after `from` is marked, as in `01:00:00+1d`.
 - Sections outside the limits may be listed, but a site or a route that uses one is refused. Only one of a plan's mistakes is reported, and it may not be the one on the earliest line.
-- A line with another kind of line break in it, such as a lone CR, is refused, even if that's in a comment.
+- A line with another kind of line break in it, such as a lone CR, is refused, even if that's in a comment. But CRs and form feeds at either end of a line are accepted, as spaces are.
 - Names that differ in case are different names. Names that differ only in how an accent was typed are the same.
 - A plan is refused if its crews and trains, going one at a time, might take longer than the clock can count, which is 292 billion years.
 
@@ -55,4 +54,4 @@ With `after=NAME`:
 - A late start has one line, ahead of the mover's waits. It isn't a wait for track, so it has no holders' lines and isn't under `Kept back`.
 - NAME is compared as other names are. A plan is refused if NAME isn't a crew or a train in it, or if movers follow each other in a circle, or one follows itself.
 - Whoever follows a train that never leaves never starts. A train then never enters, and overruns. A crew is abandoned once nothing else is left to happen, whatever its `abandon` time, and opens and closes its protection in that second.
-- The followers of a crew that's abandoned because of a deadlock go on with the track that's left. They aren't named as holding up a wait that was given up before they took their sections.
+- A crew that's abandoned because of a deadlock has finished, even if it never started, so its followers go on with the track that's left. They aren't named as holding up a wait that was given up before they took their sections.

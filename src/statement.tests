@@ -11,6 +11,12 @@ test "files that each begin with a byte-order mark can be joined" {
   expect statements.map(statement => statement.name) == ["1", "A"]
 }
 
+test "a CR or a form feed at either end of a line is accepted" {
+  spare = each("\r", "\u{c}")
+  statements = parse_statements("{spare}crew A{spare}\r\n{spare}# note{spare}\r\ncrew B")
+  expect statements.map(statement => statement.name) == ["A", "B"]
+}
+
 // Everything that Unicode says has to end a line, and so that an editor may show as ending one.
 table LineEnd | text: Str {
   lf          | "\n"
