@@ -703,3 +703,195 @@ test "that follower wins the tie with no after, or if the crew has its turn firs
     expect run_command("", input: four_sections(movers)).stdout.starts_with("Handback at 00:46:00")
   })
 }
+
+test "a plan may have a byte-order mark, CR LF and sections outside its limits" with scenarios {
+  lines = [
+    "\u{feff}possession from=23:30 due=05:30 limits=11-13",
+    "section 10 length=999m",
+    "section 13 length=601m",
+    "section 12 length=450m",
+    "section 11 length=800m",
+    "train Tamper route=13,12(20min),11 speed=10mph start=23:59:30",
+  ]
+  plan = lines.map(line => "{line}\r\n").join("")
+  expect_report("night.plan", plan, exit_code: 0, report: """
+    Handback at 00:26:25, with 5h 3min 35s to spare (due by 05:30:00)
+
+    Trains
+      train Tamper: enters at 23:59:30, leaves at 00:26:25
+
+    """)
+}
+
+test "a time that's a day or more after the start is marked" with scenarios {
+  plan = plan_on(
+    2,
+    "from=00:00 due=02:00",
+    """
+      crew Bridge site=1-2 setup=30min work=24h clear=30min
+      train Tamper route=1,2 speed=30km/h start=00:10
+      """,
+  )
+  expect_report("", plan, exit_code: 1, report: """
+    Handback at 01:02:00+1d, 23h 2min late (due by 02:00:00)
+
+    Overruns
+      crew Bridge: site on sections 1-2 closes at 01:00:00+1d, 23h late
+      train Tamper: leaves at 01:02:00+1d, 23h 2min late
+
+    Sites
+      crew Bridge: sections 1-2, opens at 00:00:00, on track at 00:00:00, closes at 01:00:00+1d
+
+    Trains
+      train Tamper: enters at 01:00:00+1d, leaves at 01:02:00+1d
+        waits 24h 50min for section 1
+          00:10:00 to 01:00:00+1d: crew Bridge holds section 1
+
+    """)
+}
+
+test "a night with no crews or trains is handed back at once" with scenarios {
+  plan = plan_on(2, "from=23:30 due=05:30", "")
+  expect_report("", plan, exit_code: 0, report: """
+    Handback at 23:30:00, with 6h to spare (due by 05:30:00)
+
+    """)
+}
+
+test "a deadlock stops the trains behind it, but not an abandoned crew's follower" with scenarios {
+  plan = four_sections("""
+    train Ballast route=1,3(30min),1 speed=30km/h
+    train Spoil route=1,4 speed=30km/h start=00:05
+    train Tamper route=4,1 speed=30km/h start=00:20
+    train Grinder route=4 speed=30km/h start=00:25
+    train Trolley route=1 speed=30km/h after=Spoil
+    crew Weld site=1-2 start=00:10 setup=5min work=10min clear=5min
+    crew Paint site=1 setup=1min work=3min clear=1min after=Weld
+    """)
+  expect_report("", plan, exit_code: 1, report: """
+    No handback: trains are deadlocked (due by 02:00:00)
+
+    Overruns
+      train Ballast: never leaves section 3
+      train Spoil: never leaves section 2
+      train Tamper: never leaves section 4
+      train Grinder: never enters
+      train Trolley: never enters
+
+    Abandoned
+      crew Weld: at 00:33:00, as a deadlocked train is on its site
+
+    Sites
+      crew Weld: sections 1-2, opens at 00:10:00, closes at 00:33:00
+        waits in vain for sections 1-2
+          00:10:00 onward: train Spoil holds section 2
+      crew Paint: section 1, opens at 00:33:00, on track at 00:33:00, closes at 00:38:00
+        starts 33min late, after crew Weld
+
+    Trains
+      train Ballast: enters at 00:00:00, never leaves section 3
+        waits in vain for section 2
+          00:33:00 onward: train Spoil holds section 2
+      train Spoil: enters at 00:05:00, never leaves section 2
+        waits in vain for section 3
+          00:07:00 onward: train Ballast holds section 3
+      train Tamper: enters at 00:20:00, never leaves section 4
+        waits in vain for section 3
+          00:21:00 onward: train Ballast holds section 3
+      train Grinder: never enters
+        waits in vain for section 4
+          00:25:00 onward: train Tamper holds section 4
+      train Trolley: never enters
+        never starts, as train Spoil never finishes
+
+    """)
+}
+
+test "a tie with an abandon time, or with the deadline, is settled to the second" with scenarios {
+  plan = plan_on(
+    1,
+    "from=00:00 due=02:00",
+    """
+      crew Dig site=1 setup=10min work=50min clear=10min abandon=01:00
+      crew Clip site=1 setup=5min work=5min clear=5min abandon=01:10
+      crew Paint site=1 setup=10min work=30min clear=10min
+      """,
+  )
+  expect_report("", plan, exit_code: 0, report: """
+    Handback at 02:00:00, with 0s to spare (due by 02:00:00)
+
+    Abandoned
+      crew Clip: at 01:10:00, while waiting for its site
+
+    Sites
+      crew Dig: section 1, opens at 00:00:00, on track at 00:00:00, closes at 01:10:00
+      crew Clip: section 1, opens at 00:00:00, closes at 01:10:00
+        waits 1h 10min for section 1
+          00:00:00 to 01:10:00: crew Dig holds section 1
+      crew Paint: section 1, opens at 00:00:00, on track at 01:10:00, closes at 02:00:00
+        waits 1h 10min for section 1
+          00:00:00 to 01:10:00: crew Dig holds section 1
+
+    """)
+}
+
+test "each of a train's waits has its own place and its own time kept back" with scenarios {
+  plan = plan_on(
+    3,
+    "from=00:00 due=02:00",
+    """
+      train Shunter route=1,2(5min),1 speed=30km/h
+      train Through route=1,3 speed=30km/h start=00:02
+      train Trolley route=3(20min),2,3 speed=30km/h
+      """,
+  )
+  expect_report("--regulate", plan, exit_code: 0, report: """
+    Handback at 00:24:00, with 1h 36min to spare (due by 02:00:00)
+
+    Kept back
+      train Through: outside section 1 from 00:02:00 to 00:08:00, for train Shunter
+      train Through: in section 1 from 00:09:00 to 00:22:00, for train Trolley
+
+    Trains
+      train Shunter: enters at 00:00:00, leaves at 00:08:00
+      train Through: enters at 00:08:00, leaves at 00:24:00
+        waits 6min for section 1
+          00:02:00 to 00:07:00: kept back for train Shunter
+          00:07:00 to 00:08:00: train Shunter holds section 1
+        waits 13min for section 2
+          00:09:00 to 00:21:00: kept back for train Trolley
+          00:21:00 to 00:22:00: train Trolley holds section 2
+      train Trolley: enters at 00:00:00, leaves at 00:23:00
+
+    """)
+}
+
+test "a crew and a train that follow each other are refused" with scenarios {
+  plan = plan_on(
+    2,
+    "from=00:00 due=02:00",
+    """
+      train Ballast route=1,2 speed=30km/h after=Weld
+      crew Weld site=2 setup=5min work=10min clear=5min after=Ballast
+      """,
+  )
+  with_tool(() => {
+    expect run_command("", input: plan)
+      == refused("line 4: after=Weld: Ballast would have to wait for itself")
+  })
+}
+
+test "a site on a section that's listed, but is outside the limits, is refused" with scenarios {
+  plan = plan_on(
+    2,
+    "from=00:00 due=02:00",
+    """
+      section 3 length=500m
+      crew Weld site=2-3 setup=5min work=10min clear=5min
+      """,
+  )
+  with_tool(() => {
+    expect run_command("", input: plan)
+      == refused("line 5: the limits are sections 1-2, which don't cover sections 2-3")
+  })
+}
