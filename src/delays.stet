@@ -1,11 +1,21 @@
 // Explains a wait by the holds that were in its way, and by the times when it was kept back.
-import ./outcome { Journal, Outcome, Spell }
+import ./outcome { Outcome, Spell, Wait }
 import ./possession { MoverId }
 import ./run { Run }
 import ./schedule { KeptBack, Seconds }
 
 // A mover's hold, or as the cause of a delay, the part of it that was in the way.
 pub data Hold { holder: MoverId, spell: Spell }
+
+// What kept a mover waiting, for one part of a wait.
+pub type Cause = held(Hold) | kept_back(KeptBack)
+
+fn Cause.from(self) -> Seconds {
+  match self {
+    :held(hold) => hold.spell.from
+    :kept_back(kept) => kept.from
+  }
+}
 
 // Each section's holds, in order of time.
 pub type History { by_section: Map<Int, List<Hold>> }
@@ -54,35 +64,30 @@ spec fn is_overlap(both: Spell, a: Spell, b: Spell) -> Bool {
   }
 }
 
-// Returns who held any of the sections during the wait, in order of time and then of section. Even
-// a wait in vain is over at `ended_at`, when its mover ended, though followers may go on after it.
-pub fn History.causes(self, wait: Spell, ended_at: Seconds) -> List<Hold> {
+// Returns all that a wait was made of: who held any of its sections, and when it was kept back.
+// That's in order of time and then of section. Even a wait in vain is over at `ended_at`, when its
+// mover ended, though followers may go on after it.
+pub fn History.causes(self, wait: Wait, ended_at: Seconds) -> List<Cause> {
   // Nobody is blamed for a section or a second that they didn't hold, or that wasn't waited for.
-  claim every cause in result { @explains(wait, cause) }
+  claim every cause in result { cause is not :held(hold) or @explains(wait.spell, hold) }
 
-  var causes = List<Hold>()
-  for section in wait.run.first..=wait.run.last {
-    invariant every cause in causes { @explains(wait, cause) }
+  var causes = wait.kept_back.map(kept => Cause.kept_back(kept))
+  for section in wait.spell.run.first..=wait.spell.run.last {
+    invariant every cause in causes { cause is not :held(hold) or @explains(wait.spell, hold) }
 
     holds = @by_section.get(section) else continue
-    first = holds.partition_point(hold => ends_by(hold.spell, wait.from))
+    first = holds.partition_point(hold => ends_by(hold.spell, wait.spell.from))
     for hold in holds[first..] {
       if hold.spell.from >= ended_at { break }
-      spell = overlap(wait, hold.spell) else break
+      spell = overlap(wait.spell, hold.spell) else break
 
       // A site is listed under each of its sections, but is named only once.
-      if spell.run.first == section { causes.push(Hold { holder: hold.holder, spell }) }
+      if spell.run.first == section { causes.push(:held(Hold { holder: hold.holder, spell })) }
     }
   }
 
-  causes.sort_by_int(cause => cause.spell.from)
+  causes.sort_by_int(cause => cause.from())
   causes
-}
-
-// Returns the parts of one of the journal's waits when the section was free, in order of time.
-pub fn kept_back_during(journal: Journal, wait: Spell) -> [KeptBack] {
-  later = journal.kept_back[journal.kept_back.partition_point(kept => kept.from < wait.from)..]
-  later[..later.partition_point(kept => not ends_by(wait, kept.from))]
 }
 
 fn ends_by(spell: Spell, time: Seconds) -> Bool { spell.until is some(until) and until <= time }

@@ -3,7 +3,7 @@ import ./model_report { started_after }
 import ./rehearsal { rehearse }
 import ./samples { Sample, busy_plan, plans_with_followers, sample_plan }
 
-fn first_causes(outcomes: [Outcome], waiter: Int) -> List<Hold> {
+fn first_causes(outcomes: [Outcome], waiter: Int) -> List<Cause> {
   History.new(outcomes).causes(outcomes[waiter].journal.waits[0], outcomes[waiter].ended_at)
 }
 
@@ -14,8 +14,8 @@ test "a crew's wait names each mover that held a part of its site" {
     crew_at(sections(2, 5), 15),
   ]))
   expect first_causes(night.outcomes, waiter: 2) == [
-    Hold { holder: 1, spell: Spell { run: sections(2, 2), from: 15, until: 35 } },
-    Hold { holder: 0, spell: Spell { run: sections(4, 5), from: 15, until: 130 } },
+    :held(Hold { holder: 1, spell: Spell { run: sections(2, 2), from: 15, until: 35 } }),
+    :held(Hold { holder: 0, spell: Spell { run: sections(4, 5), from: 15, until: 130 } }),
   ]
 }
 
@@ -28,7 +28,7 @@ test "a wait in vain isn't put down to a follower that only started once it was 
   ]))
   expect night.outcomes[3].journal.holds == [Spell { run: sections(2, 2), from: 40, until: 170 }]
   expect first_causes(night.outcomes, waiter: 2)
-    == [Hold { holder: 0, spell: Spell { run: sections(3, 3), from: 40, until: none } }]
+    == [:held(Hold { holder: 0, spell: Spell { run: sections(3, 3), from: 40, until: none } })]
 }
 
 // Lists each section and second of a spell. An endless one is followed as far as `horizon`.
@@ -81,19 +81,27 @@ fn expect_waits_explained(outcomes: [Outcome]) {
   for id, outcome in outcomes {
     for wait in outcome.journal.waits {
       causes = history.causes(wait, outcome.ended_at)
-      expect causes.map(cause => cause.spell.from).is_sorted()
-      expect causes.all(cause => cause.holder != id)
+      expect causes.map(cause => cause.from()).is_sorted()
 
-      blamed =
-        causes.flat_map(cause => cause.spell.cells(horizon).map(cell => (cell, Int(cause.holder))))
-      in_the_way = wait.cells(horizon).filter(
+      var blamed = List<((Int, Int), Int)>(), kept_back = List<KeptBack>()
+      for cause in causes {
+        match cause {
+          :held(hold) => {
+            expect hold.holder != id
+            for cell in hold.spell.cells(horizon) { blamed.push((cell, hold.holder)) }
+          }
+          :kept_back(kept) => kept_back.push(kept)
+        }
+      }
+
+      in_the_way = wait.spell.cells(horizon).filter(
         cell => holders.get(cell) is some(holder) and not started_after(outcomes[holder], outcome)
       )
       expect blamed.sorted() == in_the_way.map(cell => (cell, holders[cell]))
 
-      kept_back = kept_back_during(outcome.journal, wait)
-      expect kept_back.all(kept => wait.from <= kept.from < kept.until <= (wait.until else horizon))
-      for time in wait.from..(wait.until else horizon) {
+      (from, until) = (wait.spell.from, wait.spell.until else horizon)
+      expect kept_back.all(kept => from <= kept.from < kept.until <= until)
+      for time in from..until {
         is_held = in_the_way.any(cell => cell.1 == time)
         expect kept_back.count(kept => kept.from <= time < kept.until)
           == if is_held { 0 } else { 1 }

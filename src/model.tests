@@ -1,6 +1,6 @@
 // A slow, plain rehearsal to compare the real one with. It has no tasks, and visits every second.
 import ./model_way_out { model_shut_in }
-import ./outcome { Ending, Journal, Outcome, Spell, Stage }
+import ./outcome { Ending, Journal, Outcome, Spell, Stage, Wait }
 import ./plan { Crew, Mover, Plan, Train }
 import ./run { Run }
 import ./schedule { KeptBack }
@@ -16,6 +16,7 @@ data Actor {
   legs_begun: Int = 0,
   ready_at: Int,
   held: Run? = none,
+  kept_back: List<KeptBack> = [],  // In the wait that it's in now.
   ending: Ending = :completed,
   ended_at: Int? = none,
   journal: Journal = Journal {},
@@ -65,8 +66,9 @@ fn Actor.wanted(self, now: Int) -> Run? {
 
 fn Actor.note_wait(edit self, until: Int?) {
   if until == @ready_at { return }
-  run = @legs[@legs_begun].run
-  @journal.waits.push(Spell { run, from: @ready_at, until: until.map(time => time) })
+  spell = Spell { run: @legs[@legs_begun].run, from: @ready_at, until: until.map(time => time) }
+  @journal.waits.push(Wait { spell, stood_in: @held, kept_back: @kept_back })
+  @kept_back = []
 }
 
 fn Actor.let_go(edit self, now: Int) {
@@ -167,7 +169,7 @@ fn note_kept_back(edit actors: List<Actor>, now: Int) {
     if not wants_free_run(actors[id], actors, now) { continue }
     for_train = would_shut_in(id, actors) else panic("it would have gone")
 
-    edit spells = actors[id].journal.kept_back
+    edit spells = actors[id].kept_back
     var from = now
     if spells.last() is some(last) and last.until == now and last.for_train == for_train {
       from = last.from

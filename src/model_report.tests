@@ -1,10 +1,9 @@
 // What the command should print for a plan. It's worked out from the plain model, and shares no
 // code with the real report.
 import ./model { model_outcomes }
-import ./outcome { Outcome, Spell }
+import ./outcome { Outcome, Wait }
 import ./plan { Mover, Plan }
 import ./run { Run }
-import ./schedule { KeptBack }
 
 pub data Expected { exit_code: u8, report: Text }
 
@@ -114,15 +113,11 @@ fn where_stuck(outcome: Outcome) -> Text {
   "never leaves {place(hold.run)}"
 }
 
-fn kept_back_in(outcome: Outcome, wait: Spell) -> List<KeptBack> {
-  outcome.journal.kept_back.filter(kept => wait.from <= kept.from < (wait.until else never_ends))
-}
-
 fn kept_back_lines(plan: Plan, outcomes: [Outcome]) -> Text {
   var lines = List<(Int, Int, Text)>()
   for id, outcome in outcomes {
-    for wait in outcome.journal.waits {
-      names = kept_back_in(outcome, wait).map(kept => "train {plan.movers[kept.for_train].name}")
+    for Wait { spell: wait, kept_back, .. } in outcome.journal.waits {
+      names = kept_back.map(kept => "train {plan.movers[kept.for_train].name}")
       if names.is_empty() { continue }
 
       until = wait.until else panic("a regulated wait ends")
@@ -149,7 +144,8 @@ pub fn started_after(outcome: Outcome, other: Outcome) -> Bool {
 }
 
 // Tries every hold of every mover against the wait.
-fn wait_lines(plan: Plan, outcomes: [Outcome], waiter: Int, wait: Spell) -> Text {
+fn wait_lines(plan: Plan, outcomes: [Outcome], waiter: Int, recorded: Wait) -> Text {
+  wait = recorded.spell
   var causes = List<(Int, Int, Text)>()
   for id, mover in plan.movers {
     if started_after(outcomes[id], outcomes[waiter]) { continue }
@@ -166,7 +162,7 @@ fn wait_lines(plan: Plan, outcomes: [Outcome], waiter: Int, wait: Spell) -> Text
     }
   }
 
-  for kept in kept_back_in(outcomes[waiter], wait) {
+  for kept in recorded.kept_back {
     times = "{clock(plan, kept.from)} to {clock(plan, kept.until)}"
     line = "      {times}: kept back for train {plan.movers[kept.for_train].name}\n"
     causes.push((kept.from, wait.run.first, line))

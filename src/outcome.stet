@@ -16,12 +16,18 @@ pub type Ending =
   | abandoned(Stage, at: Seconds)  // Only a crew is abandoned.
   | stuck                          // Only a train is left in a deadlock.
 
-// Each list is in order of time, and each spell in `kept_back` is a part of one of the waits.
+// One wait for track, with all that its mover knew of it.
+pub data Wait {
+  spell: Spell,
+  stood_in: Run? = none,           // The section that a train kept meanwhile, if it had entered.
+  kept_back: List<KeptBack> = [],  // The parts of it when the section was free, in order of time.
+}
+
+// Each list is in order of time.
 pub data Journal {
   started_at: Seconds? = none,  // This is none for a mover whose leader never finishes.
-  waits: List<Spell> = [],
+  waits: List<Wait> = [],
   holds: List<Spell> = [],
-  kept_back: List<KeptBack> = [],
 }
 
 // `ended_at` is when the site was closed, the train left, or the deadlock was found.
@@ -39,8 +45,11 @@ pub fn Journal.wait_for_turn(
   reason = schedule.wait_for_turn(mover, run, give_up_at, course)
   until = if reason is :deadlock { none } else { some(Dispatch.now()) }
   if until != from {
-    @waits.push(Spell { run, from, until })
-    @kept_back.append(Dispatch.take_kept_back(mover))
+    @waits.push(Wait {
+      spell: Spell { run, from, until },
+      stood_in: @holds.last()?.run,
+      kept_back: Dispatch.take_kept_back(mover),
+    })
   }
 
   reason

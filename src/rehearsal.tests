@@ -5,10 +5,14 @@ import ./outcome { Ending, Spell }
 import ./plan { Crew, Mover }
 import ./run { Run }
 import ./samples { Sample, busy_plan, plans_with_followers, sample_plan }
-import ./schedule { KeptBack, Seconds }
+import ./schedule { Seconds }
 
 fn Night.endings(self) -> List<(Ending, Int)> {
   @outcomes.map(outcome => (outcome.ending, Int(outcome.ended_at)))
+}
+
+fn Night.waits_of(self, mover: MoverId) -> List<Spell> {
+  @outcomes[mover].journal.waits.map(wait => wait.spell)
 }
 
 test "an empty possession is handed back at once" { expect rehearse(plan_of([])).handback?.at == 0 }
@@ -27,7 +31,7 @@ test "a crew waits for its whole site, and holds none of it meanwhile" {
     crew_at(sections(4, 4), 50),
   ]))
   expect night.endings() == [(:completed, 130), (:completed, 310), (:completed, 180)]
-  expect night.outcomes[1].journal.waits == [Spell { run: sections(2, 4), from: 5, until: 180 }]
+  expect night.waits_of(1) == [Spell { run: sections(2, 4), from: 5, until: 180 }]
   expect night.outcomes[1].journal.holds == [Spell { run: sections(2, 4), from: 180, until: 310 }]
 }
 
@@ -74,8 +78,8 @@ test "a train keeps its section while it waits for a site, and holds up the one 
     train_via([(1, 0), (5, 0)], 0),
     train_via([(1, 0), (5, 0)], 10),
   ]))
-  expect night.outcomes[1].journal.waits == [spell(3, 20, 130)]
-  expect night.outcomes[2].journal.waits == [spell(2, 20, 130)]
+  expect night.waits_of(1) == [spell(3, 20, 130)]
+  expect night.waits_of(2) == [spell(2, 20, 130)]
   expect night.endings() == [(:completed, 130), (:completed, 160), (:completed, 170)]
 }
 
@@ -87,7 +91,7 @@ fn long_wait_ends(moves_at: u8) -> Int? {
     crew_at(sections(1, 2), 35),
     crew_at(sections(1, 1), 50),
   ]))
-  night.outcomes[2].journal.waits[0].until
+  night.outcomes[2].journal.waits[0].spell.until
 }
 
 test "a train's rear section isn't free until the train's own turn in that second" {
@@ -104,8 +108,8 @@ test "trains that meet head-on prevent the handback, and a crew behind them is a
   ]))
   expect night.endings()
     == [(:stuck, 155), (:stuck, 155), (:abandoned(:deadlocked, 155), 155), (:completed, 155)]
-  expect night.outcomes[0].journal.waits == [spell(4, 30, none)]
-  expect night.outcomes[1].journal.waits == [spell(3, 20, none)]
+  expect night.waits_of(0) == [spell(4, 30, none)]
+  expect night.waits_of(1) == [spell(3, 20, none)]
   expect night.handback is none
 }
 
@@ -114,7 +118,7 @@ test "a regulated train stays outside until the one that's coming back has left"
   expect rehearse(plan_of(movers)).handback is none
 
   night = rehearse(plan_of(movers), is_regulated: true)
-  expect night.outcomes[1].journal.waits == [spell(1, 15, 100)]
+  expect night.waits_of(1) == [spell(1, 15, 100)]
   expect night.endings() == [(:completed, 100), (:completed, 150)]
 }
 
@@ -133,14 +137,16 @@ test "a regulated train stops just short of where an oncoming one turns, until i
   movers = [train_via([(5, 0), (2, 0), (5, 0)], 0), train_via([(1, 0), (5, 0)], 0)]
   night = rehearse(plan_of(movers), is_regulated: true)
   expect night.outcomes[0].journal.holds[3] == spell(2, 30, 40)
-  expect night.outcomes[1].journal.waits == [spell(2, 10, 40)]
+  expect night.waits_of(1) == [spell(2, 10, 40)]
 }
 
 // The first train holds section 1 from 90s to 100s, on its way back out.
 fn kept_back_beside(other: Mover) -> List<(Int, Int, Int)> {
   movers = [train_via([(1, 0), (3, 50), (1, 0)], 0), train_via([(1, 0), (5, 0)], 15), other]
-  spells: [KeptBack] = rehearse(plan_of(movers), is_regulated: true).outcomes[1].journal.kept_back
-  spells.map(kept => (Int(kept.for_train), Int(kept.from), Int(kept.until)))
+  waits = rehearse(plan_of(movers), is_regulated: true).outcomes[1].journal.waits
+  waits
+    .flat_map(wait => wait.kept_back)
+    .map(kept => (Int(kept.for_train), Int(kept.from), Int(kept.until)))
 }
 
 test "time kept back is one spell while the same train is named, though that train moves" {

@@ -1,10 +1,10 @@
 // The report for the planner: the handback, the overruns, and then each mover's night.
-import ./delays { History, kept_back_during }
+import ./delays { Cause, History, Hold }
 import ./notation { show_duration, show_run, show_time }
-import ./outcome { Journal, Outcome, Spell, Stage }
+import ./outcome { Outcome, Spell, Stage, Wait }
 import ./plan { Mover, Plan, Window }
 import ./rehearsal { Night }
-import ./schedule { KeptBack, Seconds }
+import ./schedule { Seconds }
 import ./verdict { Overrun, lateness }
 
 pub fn report(plan: Plan, night: Night) -> Text {
@@ -25,7 +25,9 @@ pub fn report(plan: Plan, night: Night) -> Text {
     edit details = if mover.job is :crew(_) { sites } else { trains }
     details.add("  {describe_night(plan.window, mover, outcome)}\n")
     if explain_start(plan, mover, outcome) is some(line) { details.add("    {line}\n") }
-    for wait in outcome.journal.waits { details.add(explain_wait(plan, history, outcome, wait)) }
+    for wait in outcome.journal.waits {
+      details.add(explain_wait(plan, wait.spell, history.causes(wait, outcome.ended_at)))
+    }
   }
 
   var text = "{headline(plan.window, night)}\n"
@@ -97,28 +99,26 @@ fn describe_stage(plan: Plan, mover: Mover, stage: Stage) -> Text {
 fn list_kept_back(plan: Plan, night: Night) -> Text {
   var lines = List<(Seconds, Text)>()
   for id, mover in plan.movers {
-    journal = night.outcomes[id].journal
-    for wait in journal.waits {
-      var names = List<Text>()
-      for kept in kept_back_during(journal, wait) {
-        names.push_unique(title(plan.movers[kept.for_train]))
-      }
-
-      if names.is_empty() { continue }
-      place = describe_place(journal, wait)
-      span = describe_span(plan.window, wait.from, wait.until)
-      lines.push((wait.from, "  {title(mover)}: {place} from {span}, for {names.join(", ")}\n"))
+    for wait in night.outcomes[id].journal.waits {
+      if wait.kept_back.is_empty() { continue }
+      lines.push((wait.spell.from, "  {title(mover)}: {describe_kept_back(plan, wait)}\n"))
     }
   }
 
   lines.sorted_by(((from, _)) => from).map(((_, line)) => line).join("")
 }
 
-// Says where a train stood during one of its waits.
-fn describe_place(journal: Journal, wait: Spell) -> Text {
-  earlier = journal.holds[..journal.holds.partition_point(hold => hold.from < wait.from)]
-  hold = earlier.last() else return "outside {show_run(wait.run)}"
-  "in {show_run(hold.run)}"
+fn describe_kept_back(plan: Plan, wait: Wait) -> Text {
+  place = match wait.stood_in {
+    some(section) => "in {show_run(section)}"
+    none => "outside {show_run(wait.spell.run)}"
+  }
+
+  var names = List<Text>()
+  for kept in wait.kept_back { names.push_unique(title(plan.movers[kept.for_train])) }
+
+  span = describe_span(plan.window, wait.spell.from, wait.spell.until)
+  "{place} from {span}, for {names.join(", ")}"
 }
 
 fn describe_night(window: Window, mover: Mover, outcome: Outcome) -> Text {
@@ -152,30 +152,23 @@ fn explain_start(plan: Plan, mover: Mover, outcome: Outcome) -> Text? {
   "starts {show_duration(started_at - mover.start)} late, after {leader}"
 }
 
-fn explain_wait(plan: Plan, history: History, outcome: Outcome, wait: Spell) -> Text {
+fn explain_wait(plan: Plan, wait: Spell, causes: [Cause]) -> Text {
   length = if wait.until is some(until) { show_duration(until - wait.from) } else { "in vain" }
   var text = "    waits {length} for {show_run(wait.run)}\n"
-
-  // The holds and the times kept back are each in order already, and are merged.
-  var kept_back = kept_back_during(outcome.journal, wait)
-  for cause in history.causes(wait, outcome.ended_at) {
-    spell = cause.spell
-    while kept_back is [kept, ..] and kept.from < spell.from {
-      text.add(explain_kept_back(plan, kept))
-      kept_back = kept_back[1..]
+  for cause in causes {
+    match cause {
+      :held(Hold { holder, spell }) => {
+        span = describe_span(plan.window, spell.from, spell.until)
+        text.add("      {span}: {title(plan.movers[holder])} holds {show_run(spell.run)}\n")
+      }
+      :kept_back(kept) => {
+        span = describe_span(plan.window, kept.from, kept.until)
+        text.add("      {span}: kept back for {title(plan.movers[kept.for_train])}\n")
+      }
     }
-
-    span = describe_span(plan.window, spell.from, spell.until)
-    text.add("      {span}: {title(plan.movers[cause.holder])} holds {show_run(spell.run)}\n")
   }
 
-  for kept in kept_back { text.add(explain_kept_back(plan, kept)) }
   text
-}
-
-fn explain_kept_back(plan: Plan, kept: KeptBack) -> Text {
-  span = describe_span(plan.window, kept.from, kept.until)
-  "      {span}: kept back for {title(plan.movers[kept.for_train])}\n"
 }
 
 fn describe_span(window: Window, from: Seconds, until: Seconds?) -> Text {
