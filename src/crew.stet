@@ -1,9 +1,10 @@
 // A crew's task.
-import ./outcome { Ending, Journal, Outcome, Stage }
+import ./outcome { Ending, Journal, Outcome, Reason }
 import ./plan { Crew }
 import ./possession { Line, MoverId }
 import ./schedule { Dispatch, Seconds }
 
+// Any abandon time has to be yet to come, since a crew that starts later is called off instead.
 pub fn run_crew(id: MoverId, crew: Crew) -> Outcome {
   // Whatever happens to the crew, its protection is opened once and closed once.
   claim Line.open.calls.size == 1 and Line.close.calls.size == 1
@@ -21,41 +22,23 @@ pub fn run_crew(id: MoverId, crew: Crew) -> Outcome {
   // Its journal has its site just if that was granted.
   claim result.journal.holds.map(hold => hold.run) == Line.reserve.calls.map(call => call.args.run)
   claim result.journal.holds.is_empty() or Line.reserve never returned false
-  claim result.ending is not :stuck and schedule.is_now(result.ended_at)
+  claim result.ending is not :stuck(_) and schedule.is_now(result.ended_at)
 
-  var journal = Journal { started_at: Dispatch.now() }
+  var journal = Journal { ready_at: Dispatch.now() }
   protection = Line.open(id)
-
-  // A follower may start at or after its abandon time, and then gives up at once.
-  ending = if crew.abandon_at is some(cutoff) and cutoff <= Dispatch.now() {
-    Ending.abandoned(:too_late, Dispatch.now())
-  } else {
-    match journal.wait_for_turn(id, crew.site, give_up_at: crew.abandon_at) {
-      :alarm => Ending.abandoned(:waiting, Dispatch.now())
-      :deadlock => :abandoned(:deadlocked, Dispatch.now())
-      :turn => {
-        if not Line.reserve(id, crew.site) { panic("a site is free on its crew's turn") }
-        journal.begin_hold(crew.site)
-        occupy_site(id, crew)
-      }
+  ending = match journal.wait_for_turn(id, crew.site, give_up_at: crew.abandon_at) {
+    :alarm => Ending.abandoned(:site_held, Dispatch.now())
+    :deadlock => :abandoned(:deadlock, Dispatch.now())
+    :turn => {
+      if not Line.reserve(id, crew.site) { panic("a site is free on its crew's turn") }
+      journal.begin_hold(crew.site)
+      occupy_site(id, crew)
     }
   }
 
   Line.close(take protection)
   journal.end_hold()
   Outcome { ending, ended_at: Dispatch.now(), journal }
-}
-
-// Abandons a crew that can never start. Even its protection is opened once and closed once.
-pub fn call_off(id: MoverId) -> Outcome {
-  claim Line.open.calls.size == 1 and Line.close.calls.size == 1
-  claim before Line.open(opened) { opened == id }
-  claim never uses Line except [Line.open, Line.close]
-
-  protection = Line.open(id)
-  Line.close(take protection)
-  now = Dispatch.now()
-  Outcome { ending: :abandoned(:unstarted, now), ended_at: now, journal: Journal {} }
 }
 
 // A crew that has gone on the track has to clear it, even if it's abandoned.
@@ -66,10 +49,11 @@ fn occupy_site(id: MoverId, crew: Crew) -> Ending {
 }
 
 fn set_up_and_work(id: MoverId, crew: Crew) -> Ending {
-  for (stage, duration) in [(Stage.setup, crew.setup), (Stage.work, crew.work)] {
+  stages = [(crew.setup, Reason.setup_unfinished), (crew.work, Reason.work_unfinished)]
+  for (duration, reason) in stages {
     if crew.abandon_at is some(cutoff) and cutoff < Dispatch.now() + duration {
       schedule.sleep_until(id, cutoff)
-      return :abandoned(stage, cutoff)
+      return :abandoned(reason, cutoff)
     }
 
     schedule.sleep(id, duration)

@@ -1,6 +1,6 @@
 // A slow, plain rehearsal to compare the real one with. It has no tasks, and visits every second.
 import ./model_way_out { model_shut_in }
-import ./outcome { Ending, Journal, Outcome, Spell, Stage, Wait }
+import ./outcome { Ending, Journal, Outcome, Reason, Spell, Wait }
 import ./plan { Crew, Mover, Plan, Train }
 import ./run { Run }
 import ./schedule { KeptBack }
@@ -9,7 +9,8 @@ import ./schedule { KeptBack }
 // for each section that it enters.
 data Leg { run: Run, stay: Int }
 
-// `ready_at` is when the mover wants its next leg, or has ended its last.
+// `ready_at` is when the mover wants its next leg, or has ended its last. `began_at` is when it
+// started or was called off.
 data Actor {
   is_train: Bool,
   legs: List<Leg>,
@@ -18,8 +19,10 @@ data Actor {
   held: Run? = none,
   kept_back: List<KeptBack> = [],  // In the wait that it's in now.
   ending: Ending = :completed,
+  began_at: Int? = none,
   ended_at: Int? = none,
-  journal: Journal = Journal {},
+  waits: List<Wait> = [],
+  holds: List<Spell> = [],
 }
 
 fn legs_of(train: Train, plan: Plan) -> List<Leg> {
@@ -57,7 +60,7 @@ fn cutoff_of(mover: Mover) -> Int? {
   if mover.job is :crew(crew) and crew.abandon_at is some(time) { time } else { none }
 }
 
-fn Actor.is_under_way(self) -> Bool { @journal.started_at is not none and @ended_at is none }
+fn Actor.is_under_way(self) -> Bool { @began_at is not none and @ended_at is none }
 
 // The run that the actor is asking for at this time.
 fn Actor.wanted(self, now: Int) -> Run? {
@@ -67,12 +70,12 @@ fn Actor.wanted(self, now: Int) -> Run? {
 fn Actor.note_wait(edit self, until: Int?) {
   if until == @ready_at { return }
   spell = Spell { run: @legs[@legs_begun].run, from: @ready_at, until: until.map(time => time) }
-  @journal.waits.push(Wait { spell, stood_in: @held, kept_back: @kept_back })
+  @waits.push(Wait { spell, stood_in: @held, kept_back: @kept_back })
   @kept_back = []
 }
 
 fn Actor.let_go(edit self, now: Int) {
-  if @held.take() is not none { @journal.holds[@journal.holds.size - 1].until = now }
+  if @held.take() is not none { @holds[@holds.size - 1].until = now }
 }
 
 fn Actor.begin_leg(edit self, mover: Mover, now: Int) {
@@ -80,13 +83,14 @@ fn Actor.begin_leg(edit self, mover: Mover, now: Int) {
   @note_wait(now)
   @let_go(now)
   @held = leg.run
-  @journal.holds.push(Spell { run: leg.run, from: now, until: none })
+  @holds.push(Spell { run: leg.run, from: now, until: none })
   @legs_begun += 1
   @ready_at = now + leg.stay
 
   :crew(crew) = mover.job else return
   if crew.abandon_at is some(cutoff) and cutoff < now + crew.setup + crew.work {
-    @ending = :abandoned(if cutoff < now + crew.setup { :setup } else { :work }, cutoff)
+    is_set_up = cutoff >= now + crew.setup
+    @ending = :abandoned(if is_set_up { :work_unfinished } else { :setup_unfinished }, cutoff)
     @ready_at = cutoff + crew.clearing
   }
 }
@@ -97,7 +101,7 @@ fn Actor.leave_if_due(edit self, mover: Mover, now: Int) {
     @ended_at = now
   } else if @wanted(now) is not none and cutoff_of(mover) is some(cutoff) and cutoff <= now {
     @note_wait(now)
-    @ending = :abandoned(:waiting, now)
+    @ending = :abandoned(:site_held, now)
     @ended_at = now
   }
 }
@@ -112,16 +116,16 @@ fn settle_a_start(edit actors: List<Actor>, plan: Plan, now: Int) -> Bool {
 
     if mover.leader is some(leader) and actors[leader].ended_at is none { continue }
 
-    if mover.leader is some(leader) and actors[leader].ending is :stuck {
-      actors[id].give_up(:unstarted, now)
+    actors[id].began_at = now
+    if mover.leader is some(leader) and actors[leader].ending is :stuck(_) {
+      actors[id].give_up(:leader_stuck, now)
     } else {
-      actors[id].journal.started_at = now
       actors[id].ready_at = now
       if mover.leader is some(leader)
           and actors[leader].ended_at is some(finished_at)
           and cutoff_of(mover) is some(cutoff)
           and finished_at >= cutoff {
-        actors[id].give_up(:too_late, now)
+        actors[id].give_up(:leader_too_late(leader), now)
       }
     }
 
@@ -131,8 +135,8 @@ fn settle_a_start(edit actors: List<Actor>, plan: Plan, now: Int) -> Bool {
   false
 }
 
-fn Actor.give_up(edit self, stage: Stage, now: Int) {
-  @ending = if @is_train { :stuck } else { :abandoned(stage, now) }
+fn Actor.give_up(edit self, reason: Reason, now: Int) {
+  @ending = if @is_train { :stuck(reason) } else { :abandoned(reason, now) }
   @ended_at = now
 }
 
@@ -219,13 +223,14 @@ pub fn model_outcomes(plan: Plan, is_regulated: Bool) -> List<Outcome> {
     for edit actor in actors {
       if not actor.is_under_way() { continue }
       actor.note_wait(none)
-      actor.give_up(:deadlocked, now)
+      actor.give_up(:deadlock, now)
     }
   }
 
-  actors.map(actor => Outcome {
-    ending: actor.ending,
-    ended_at: actor.ended_at else panic("nobody follows in a circle"),
-    journal: actor.journal,
+  actors.map(actor => {
+    (some(ready_at), some(ended_at)) =
+      (actor.began_at, actor.ended_at) else panic("nobody follows in a circle")
+    journal = Journal { ready_at, waits: actor.waits, holds: actor.holds }
+    Outcome { ending: actor.ending, ended_at, journal }
   })
 }

@@ -38,7 +38,7 @@ fn part(heading: Str, lines: Str) -> Text {
 
 fn headline(plan: Plan, outcomes: [Outcome]) -> Text {
   due = plan.window.due
-  if outcomes.any(outcome => outcome.ending is :stuck) {
+  if outcomes.any(outcome => outcome.ending is :stuck(_)) {
     return "No handback: trains are deadlocked (due by {clock(plan, due)})\n"
   }
 
@@ -48,7 +48,7 @@ fn headline(plan: Plan, outcomes: [Outcome]) -> Text {
 }
 
 fn overrun_line(plan: Plan, mover: Mover, outcome: Outcome) -> Text {
-  if outcome.ending is :stuck { return "  train {mover.name}: {where_stuck(outcome)}\n" }
+  if outcome.ending is :stuck(_) { return "  train {mover.name}: {where_stuck(outcome)}\n" }
   if outcome.ended_at <= plan.window.due { return "" }
 
   when = "at {clock(plan, outcome.ended_at)}, {span(outcome.ended_at - plan.window.due)} late"
@@ -59,26 +59,22 @@ fn overrun_line(plan: Plan, mover: Mover, outcome: Outcome) -> Text {
 }
 
 fn abandoned_line(plan: Plan, mover: Mover, outcome: Outcome) -> Text {
-  :abandoned(stage, at) = outcome.ending else return ""
+  :abandoned(reason, at) = outcome.ending else return ""
   leader = mover.leader.map(id => kind_and_name(plan.movers[id])) else "nobody"
-  why: Text = match stage {
-    :unstarted => "as the train that it follows never finishes"
-    :too_late => "as {leader} finishes too late for it to start"
-    :waiting => "while waiting for its site"
-    :deadlocked => "as a deadlocked train is on its site"
-    :setup => "while setting up"
-    :work => "with its work unfinished"
+  why: Text = match reason {
+    :leader_stuck => "as the train that it follows never finishes"
+    :leader_too_late(_) => "as {leader} finishes too late for it to start"
+    :site_held => "while waiting for its site"
+    :deadlock => "as a deadlocked train is on its site"
+    :setup_unfinished => "while setting up"
+    :work_unfinished => "with its work unfinished"
   }
 
   "  crew {mover.name}: at {clock(plan, at)}, {why}\n"
 }
 
 fn crew_line(plan: Plan, mover: Mover, site: Run, outcome: Outcome) -> Text {
-  opens_at = match outcome.ending {
-    :abandoned(:unstarted, at) => at
-    else => outcome.journal.started_at else panic("it started")
-  }
-
+  opens_at = outcome.journal.ready_at
   var line = "  crew {mover.name}: {place(site)}, opens at {clock(plan, opens_at)}"
   for hold in outcome.journal.holds { line += ", on track at {clock(plan, hold.from)}" }
   "{line}, closes at {clock(plan, outcome.ended_at)}\n"
@@ -86,7 +82,7 @@ fn crew_line(plan: Plan, mover: Mover, site: Run, outcome: Outcome) -> Text {
 
 fn train_line(plan: Plan, mover: Mover, outcome: Outcome) -> Text {
   [first, ..] = outcome.journal.holds else return "  train {mover.name}: never enters\n"
-  end = if outcome.ending is :stuck {
+  end = if outcome.ending is :stuck(_) {
     where_stuck(outcome)
   } else {
     "leaves at {clock(plan, outcome.ended_at)}"
@@ -98,7 +94,7 @@ fn train_line(plan: Plan, mover: Mover, outcome: Outcome) -> Text {
 fn start_line(plan: Plan, outcomes: [Outcome], mover: Mover) -> Text {
   id = mover.leader else return ""
   leader = kind_and_name(plan.movers[id])
-  if outcomes[id].ending is :stuck { return "    never starts, as {leader} never finishes\n" }
+  if outcomes[id].ending is :stuck(_) { return "    never starts, as {leader} never finishes\n" }
 
   late = outcomes[id].ended_at - mover.start
   if late > 0 { "    starts {span(late)} late, after {leader}\n" } else { "" }
@@ -140,7 +136,7 @@ const never_ends = Int.max_value()
 
 // It only started once the other had ended, so it can't have been in the other's way.
 pub fn started_after(outcome: Outcome, other: Outcome) -> Bool {
-  outcome.journal.started_at is some(time) and time >= other.ended_at
+  outcome.journal.ready_at >= other.ended_at
 }
 
 // Tries every hold of every mover against the wait.

@@ -7,14 +7,18 @@ import ./schedule { Dispatch, KeptBack, Seconds, Wake }
 // A time for which a run was held or waited for. `until` is none if a deadlock means it never ends.
 pub data Spell { run: Run, from: Seconds, until: Seconds? }
 
-// How far a crew had got when it was abandoned. It's `unstarted` if its leader never finishes,
-// and `too_late` if its leader finishes at or after its abandon time.
-pub type Stage = unstarted | too_late | waiting | deadlocked | setup | work
+// Why a mover didn't complete its job.
+pub type Reason =
+  | leader_stuck              // The train that it follows never leaves.
+  | leader_too_late(MoverId)  // The mover that it follows finished at or after its abandon time.
+  | deadlock                  // It waited for track that will never be free.
+  | site_held                 // Its abandon time came while it waited for its site.
+  | setup_unfinished
+  | work_unfinished
 
-pub type Ending =
-  | completed
-  | abandoned(Stage, at: Seconds)  // Only a crew is abandoned.
-  | stuck                          // Only a train is left in a deadlock.
+// A crew that's abandoned closes its site, and so has finished. A train that's stuck never leaves,
+// because it's deadlocked or because it follows a train that's stuck.
+pub type Ending = completed | abandoned(Reason, at: Seconds) | stuck(Reason)
 
 // One wait for track, with all that its mover knew of it.
 pub data Wait {
@@ -23,14 +27,11 @@ pub data Wait {
   kept_back: List<KeptBack> = [],  // The parts of it when the section was free, in order of time.
 }
 
-// Each list is in order of time.
-pub data Journal {
-  started_at: Seconds? = none,  // This is none for a mover whose leader never finishes.
-  waits: List<Wait> = [],
-  holds: List<Spell> = [],
-}
+// `ready_at` is when the mover's start had come and any leader had ended, and so when a crew opened
+// its protection. Each list is in order of time.
+pub data Journal { ready_at: Seconds, waits: List<Wait> = [], holds: List<Spell> = [] }
 
-// `ended_at` is when the site was closed, the train left, or the deadlock was found.
+// `ended_at` is when the site was closed, the train left, or it was found to be stuck.
 pub data Outcome { ending: Ending, ended_at: Seconds, journal: Journal }
 
 // Waits for the mover's turn to reserve the run, and records the wait if it wasn't instant.

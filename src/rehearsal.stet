@@ -1,14 +1,15 @@
 // Runs a plan's movers through the night together.
 import ./crew
-import ./outcome { Journal, Outcome }
+import ./outcome { Outcome }
 import ./plan { Plan }
 import ./possession { Handback, Line, MoverId, Possession }
 import ./schedule { Dispatch, Schedule }
+import ./start
 import ./train
 
 // `outcomes` is in the order of the plan's movers.
 pub type Night { pub readonly outcomes: List<Outcome>, pub readonly handback: Handback? }
-  claim (@handback is none) == any outcome in @outcomes { outcome.ending is :stuck }
+  claim (@handback is none) == any outcome in @outcomes { outcome.ending is :stuck(_) }
   // The handback is neither before anyone has ended, nor after the last of them.
   claim if @handback is some(handback) {
     every outcome in @outcomes { outcome.ended_at <= handback.at }
@@ -55,26 +56,17 @@ fn run_mover(id: MoverId, plan: Plan) -> Outcome {
 
   // Whether or not it ever starts, a crew has one protection, and a train leaves unless it's stuck.
   claim if plan.movers[id].job is :crew(_) {
-    Line.open.calls.size == 1 and Line.close.calls.size == 1 and result.ending is not :stuck
+    Line.open.calls.size == 1 and Line.close.calls.size == 1 and result.ending is not :stuck(_)
   } else {
-    Line.leave.calls.size == if result.ending is :stuck { 0 } else { 1 }
+    Line.leave.calls.size == if result.ending is :stuck(_) { 0 } else { 1 }
   }
 
   claim result.journal.holds.map(hold => hold.run) == Line.reserve.calls.map(call => call.args.run)
   claim schedule.is_now(result.ended_at)
 
   mover = plan.movers[id]
-  schedule.sleep_until(id, mover.start)
-  if mover.leader is some(leader) {
-    schedule.wait_for_end(id, leader)
-
-    // Only a train that's left in a deadlock ends without finishing.
-    if not Line.has_finished(leader) {
-      return match mover.job {
-        :crew(_) => crew.call_off(id)
-        :train(_) => Outcome { ending: :stuck, ended_at: Dispatch.now(), journal: Journal {} }
-      }
-    }
+  if start.wait_until_ready(id, mover) is some(reason) {
+    return start.call_off(id, mover.job, reason)
   }
 
   match mover.job {
@@ -85,7 +77,9 @@ fn run_mover(id: MoverId, plan: Plan) -> Outcome {
 
 // Asks for the handback at the time when the last site closed or the last train left.
 fn conclude(take outcomes: List<Outcome>) -> Night {
-  if outcomes.any(outcome => outcome.ending is :stuck) { return Night { outcomes, handback: none } }
+  if outcomes.any(outcome => outcome.ending is :stuck(_)) {
+    return Night { outcomes, handback: none }
+  }
 
   last_end = outcomes.map(outcome => outcome.ended_at).max() else 0
   handback = Line.hand_back(last_end) else panic("the line is clear once every mover has ended")

@@ -42,16 +42,16 @@ fn abandon_at(cutoff: u8) -> (Ending, Int) {
 }
 
 test abandon_at {
-  9   => (:abandoned(:setup, 9), 29)
-  10  => (:abandoned(:work, 10), 30)
-  109 => (:abandoned(:work, 109), 129)
+  9   => (:abandoned(:setup_unfinished, 9), 29)
+  10  => (:abandoned(:work_unfinished, 10), 30)
+  109 => (:abandoned(:work_unfinished, 109), 129)
   110 => (:completed, 130)
   120 => (:completed, 130)
 }
 
 test "a crew that's abandoned while it waits still closes its site" {
   night = rehearse(plan_of([crew_at(sections(1, 2), 0), crew_at(sections(2, 3), 5, 60)]))
-  expect night.endings() == [(:completed, 130), (:abandoned(:waiting, 60), 60)]
+  expect night.endings() == [(:completed, 130), (:abandoned(:site_held, 60), 60)]
   expect night.outcomes[1].journal.holds.is_empty()
   expect night.handback?.at == 130
 }
@@ -106,8 +106,12 @@ test "trains that meet head-on prevent the handback, and a crew behind them is a
     crew_at(sections(4, 5), 25),
     crew_at(sections(1, 1), 25),
   ]))
-  expect night.endings()
-    == [(:stuck, 155), (:stuck, 155), (:abandoned(:deadlocked, 155), 155), (:completed, 155)]
+  expect night.endings() == [
+    (:stuck(:deadlock), 155),
+    (:stuck(:deadlock), 155),
+    (:abandoned(:deadlock, 155), 155),
+    (:completed, 155),
+  ]
   expect night.waits_of(0) == [spell(4, 30, none)]
   expect night.waits_of(1) == [spell(3, 20, none)]
   expect night.handback is none
@@ -163,7 +167,7 @@ test "a train that comes and goes is named while it's the first that would be sh
     == [(0, 15, 30), (2, 40, 50), (0, 60, 90)]
 }
 
-fn Night.starts(self) -> List<Seconds?> { @outcomes.map(outcome => outcome.journal.started_at) }
+fn Night.starts(self) -> List<Seconds> { @outcomes.map(outcome => outcome.journal.ready_at) }
 
 test "a follower starts when its leader finishes or at its own start, whichever is later" {
   night = rehearse(plan_of([
@@ -179,11 +183,11 @@ test "a follower starts when its leader finishes or at its own start, whichever 
 
 test "an abandoned crew has finished when its site closes" {
   night = rehearse(plan_of([crew_at(sections(3, 3), 0, 50), following(0, train_via([(1, 0)], 0))]))
-  expect night.endings() == [(:abandoned(:work, 50), 70), (:completed, 80)]
+  expect night.endings() == [(:abandoned(:work_unfinished, 50), 70), (:completed, 80)]
 }
 
 // The crew's leader finishes at 130s. Returns how the crew ends, and when its own follower starts.
-fn follow_until(cutoff: u8) -> (Ending, Int, Seconds?) {
+fn follow_until(cutoff: u8) -> (Ending, Int, Seconds) {
   night = rehearse(plan_of([
     crew_at(sections(3, 3), 0),
     following(0, crew_at(sections(5, 5), 0, cutoff)),
@@ -195,9 +199,9 @@ fn follow_until(cutoff: u8) -> (Ending, Int, Seconds?) {
 }
 
 test follow_until {
-  50  => (:abandoned(:too_late, 130), 130, 130)
-  130 => (:abandoned(:too_late, 130), 130, 130)
-  131 => (:abandoned(:setup, 131), 151, 151)
+  50  => (:abandoned(:leader_too_late(0), 130), 130, 130)
+  130 => (:abandoned(:leader_too_late(0), 130), 130, 130)
+  131 => (:abandoned(:setup_unfinished, 131), 151, 151)
 }
 
 // These two meet head-on at 30s, in sections 3 and 4.
@@ -211,8 +215,11 @@ test "whoever follows a stuck train never starts, though its own track is free" 
     following(2, train_via([(1, 0)], 40)),
     following(3, crew_at(sections(1, 1), 0, 100)),
   ])
-  expect night.starts()[2..] == [none, none, none]
-  expect night.endings()[2..] == [(:stuck, 40), (:stuck, 40), (:abandoned(:unstarted, 40), 40)]
+  expect night.endings()[2..] == [
+    (:stuck(:leader_stuck), 40),
+    (:stuck(:leader_stuck), 40),
+    (:abandoned(:leader_stuck, 40), 40),
+  ]
   expect night.outcomes[2..].all(outcome => outcome.journal.holds.is_empty())
 }
 
@@ -253,7 +260,7 @@ test "every train leaves on a regulated night, and there's a handback" (sample: 
   for generated in plans_of_each_kind(sample, seed) {
     night = rehearse(generated, is_regulated: true)
     expect night.handback is not none
-    expect night.outcomes.all(outcome => outcome.ending is not :stuck | :abandoned(:deadlocked, _))
+    expect night.outcomes.all(outcome => outcome.ending is not :stuck(_) | :abandoned(:deadlock, _))
   }
 }
 
@@ -262,7 +269,7 @@ fn expect_as_modelled(generated: Plan, is_regulated: Bool) {
   night = simulate(only: [], () => rehearse(generated, is_regulated))
   expect night.outcomes == expected
 
-  if expected.any(outcome => outcome.ending is :stuck) {
+  if expected.any(outcome => outcome.ending is :stuck(_)) {
     expect night.handback is none
   } else {
     expect night.handback?.at == (expected.map(outcome => Int(outcome.ended_at)).max() else 0)

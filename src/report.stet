@@ -1,7 +1,7 @@
 // The report for the planner: the handback, the overruns, and then each mover's night.
 import ./delays { Cause, History, Hold }
 import ./notation { show_duration, show_run, show_time }
-import ./outcome { Outcome, Spell, Stage, Wait }
+import ./outcome { Outcome, Reason, Spell, Wait }
 import ./plan { Mover, Plan, Window }
 import ./rehearsal { Night }
 import ./schedule { Seconds }
@@ -17,9 +17,9 @@ pub fn report(plan: Plan, night: Night) -> Text {
   var abandoned = "", sites = "", trains = ""
   for id, mover in plan.movers {
     outcome = night.outcomes[id]
-    if outcome.ending is :abandoned(stage, at) {
-      reason = describe_stage(plan, mover, stage)
-      abandoned.add("  {title(mover)}: at {clock(plan.window, at)}, {reason}\n")
+    if outcome.ending is :abandoned(reason, at) {
+      why = describe_reason(plan, reason)
+      abandoned.add("  {title(mover)}: at {clock(plan.window, at)}, {why}\n")
     }
 
     edit details = if mover.job is :crew(_) { sites } else { trains }
@@ -81,17 +81,14 @@ fn describe_stuck(outcome: Outcome) -> Text {
   "never leaves {show_run(hold.run)}"
 }
 
-fn describe_stage(plan: Plan, mover: Mover, stage: Stage) -> Text {
-  match stage {
-    :unstarted => "as the train that it follows never finishes"
-    :too_late => {
-      leader = mover.leader else panic("a crew's own start is before its abandon time")
-      "as {title(plan.movers[leader])} finishes too late for it to start"
-    }
-    :waiting => "while waiting for its site"
-    :deadlocked => "as a deadlocked train is on its site"
-    :setup => "while setting up"
-    :work => "with its work unfinished"
+fn describe_reason(plan: Plan, reason: Reason) -> Text {
+  match reason {
+    :leader_stuck => "as the train that it follows never finishes"
+    :leader_too_late(leader) => "as {title(plan.movers[leader])} finishes too late for it to start"
+    :deadlock => "as a deadlocked train is on its site"
+    :site_held => "while waiting for its site"
+    :setup_unfinished => "while setting up"
+    :work_unfinished => "with its work unfinished"
   }
 }
 
@@ -127,16 +124,14 @@ fn describe_night(window: Window, mover: Mover, outcome: Outcome) -> Text {
   ended_at = clock(window, outcome.ended_at)
   match mover.job {
     :crew(crew) => {
-      // A crew that never starts opens its protection just as it closes it.
-      opened_at = outcome.journal.started_at else outcome.ended_at
-      events.push("{show_run(crew.site)}, opens at {clock(window, opened_at)}")
+      events.push("{show_run(crew.site)}, opens at {clock(window, outcome.journal.ready_at)}")
       if entered_at is some(time) { events.push("on track at {time}") }
       events.push("closes at {ended_at}")
     }
     :train(_) => {
       if entered_at is some(time) { events.push("enters at {time}") }
       events.push(
-        if outcome.ending is :stuck { describe_stuck(outcome) } else { "leaves at {ended_at}" }
+        if outcome.ending is :stuck(_) { describe_stuck(outcome) } else { "leaves at {ended_at}" }
       )
     }
   }
@@ -147,9 +142,12 @@ fn describe_night(window: Window, mover: Mover, outcome: Outcome) -> Text {
 // Returns none unless the mover's leader kept it from starting on time.
 fn explain_start(plan: Plan, mover: Mover, outcome: Outcome) -> Text? {
   leader = title(plan.movers[try mover.leader])
-  started_at = outcome.journal.started_at else return "never starts, as {leader} never finishes"
-  if started_at == mover.start { return none }
-  "starts {show_duration(started_at - mover.start)} late, after {leader}"
+  if outcome.ending is :abandoned(:leader_stuck, _) | :stuck(:leader_stuck) {
+    return "never starts, as {leader} never finishes"
+  }
+
+  late = outcome.journal.ready_at - mover.start
+  if late == 0 { none } else { "starts {show_duration(late)} late, after {leader}" }
 }
 
 fn explain_wait(plan: Plan, wait: Spell, causes: [Cause]) -> Text {

@@ -310,7 +310,7 @@ fn late_leader(generated: Plan, night: Night, crew: Mover) -> Mover? {
   :crew(job) = crew.job else return none
   leader = try crew.leader
   outcome = night.outcomes[leader]
-  if outcome.ending is :stuck or outcome.ended_at < try job.abandon_at { return none }
+  if outcome.ending is :stuck(_) or outcome.ended_at < try job.abandon_at { return none }
   generated.movers[leader]
 }
 

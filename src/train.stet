@@ -36,9 +36,9 @@ pub fn run_train(id: MoverId, train: Train, plan: Plan) -> Outcome {
 
   // It leaves once, from its last stop, and holds nothing from then on. A stuck train stays put.
   claim before Line.leave(mover) { mover == id and holds_nothing() }
-  claim result.ending is :completed | :stuck
+  claim result.ending is :completed | :stuck(_)
   claim Line.leave.calls.size == if result.ending is :completed { 1 } else { 0 }
-  claim if result.ending is :stuck { holds_only_latest() }
+  claim if result.ending is :stuck(_) { holds_only_latest() }
   claim if result.ending is :completed {
     holds_nothing()
       and taken().last() == train.route[train.route.size - 1].section
@@ -50,7 +50,7 @@ pub fn run_train(id: MoverId, train: Train, plan: Plan) -> Outcome {
   claim schedule.is_now(result.ended_at)
 
   reaches = reaches_from_each(train.route)
-  var journal = Journal { started_at: Dispatch.now() }, position: Section? = none
+  var journal = Journal { ready_at: Dispatch.now() }, position: Section? = none
   for done, stop in train.route {
     invariant holds_only_latest() and taken().last() == position
     invariant position == if done == 0 { none } else { some(train.route[done - 1].section) }
@@ -66,7 +66,7 @@ pub fn run_train(id: MoverId, train: Train, plan: Plan) -> Outcome {
       next = next_section(position, stop.section)
       course = Course { train: id, at: next, reach: reaches[done].stretched_to(next) }
       if journal.wait_for_turn(id, Run.single(next), course: course) is :deadlock {
-        return Outcome { ending: :stuck, ended_at: Dispatch.now(), journal }
+        return Outcome { ending: :stuck(:deadlock), ended_at: Dispatch.now(), journal }
       }
 
       advance(id, position, next)

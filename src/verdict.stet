@@ -10,7 +10,7 @@ pub data Overrun { mover: MoverId, late_by: Seconds? }
 
 // Its site is closed or it has left by `due`. Being abandoned makes no difference.
 pub spec fn is_clear_by(outcome: Outcome, due: Seconds) -> Bool {
-  outcome.ending is not :stuck and outcome.ended_at <= due
+  outcome.ending is not :stuck(_) and outcome.ended_at <= due
 }
 
 // Returns the sites and trains that overrun, in the order of the plan.
@@ -20,8 +20,8 @@ pub fn overruns(window: Window, night: Night) -> List<Overrun> {
   claim every overrun in result {
     outcome = night.outcomes[overrun.mover]
     match overrun.late_by {
-      none => outcome.ending is :stuck
-      some(late) => outcome.ending is not :stuck and outcome.ended_at == window.due + late
+      none => outcome.ending is :stuck(_)
+      some(late) => outcome.ending is not :stuck(_) and outcome.ended_at == window.due + late
     }
   }
 
@@ -30,7 +30,7 @@ pub fn overruns(window: Window, night: Night) -> List<Overrun> {
 
   var found = List<Overrun>()
   for mover, outcome in night.outcomes {
-    if outcome.ending is :stuck {
+    if outcome.ending is :stuck(_) {
       found.push(Overrun { mover, late_by: none })
     } else if lateness(window, outcome.ended_at) is some(late) {
       found.push(Overrun { mover, late_by: late })
