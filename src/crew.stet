@@ -27,7 +27,7 @@ pub fn run_crew(id: MoverId, crew: Crew) -> Outcome {
   var journal = Journal { ready_at: Dispatch.now() }
   protection = Line.open(id)
   ending = match journal.wait_for_turn(id, crew.site, give_up_at: crew.abandon_at) {
-    :alarm => Ending.abandoned(:site_held, Dispatch.now())
+    :gave_up => Ending.abandoned(:site_held, Dispatch.now())
     :deadlock => :abandoned(:deadlock, Dispatch.now())
     :turn => {
       if not Line.reserve(id, crew.site) { panic("a site is free on its crew's turn") }

@@ -2,7 +2,7 @@
 import ./possession { MoverId }
 import ./regulator { Course }
 import ./run { Run }
-import ./schedule { Dispatch, KeptBack, Seconds, Wake }
+import ./schedule { Answer, Dispatch, KeptBack, Seconds }
 
 // A time for which a run was held or waited for. `until` is none if a deadlock means it never ends.
 pub data Spell { run: Run, from: Seconds, until: Seconds? }
@@ -41,10 +41,10 @@ pub fn Journal.wait_for_turn(
   run: Run,
   give_up_at: Seconds? = none,
   course: Course? = none,
-) -> Wake {
+) -> Answer {
   from = Dispatch.now()
-  reason = schedule.wait_for_turn(mover, run, give_up_at, course)
-  until = if reason is :deadlock { none } else { some(Dispatch.now()) }
+  answer = schedule.wait_for_turn(mover, run, give_up_at, course)
+  until = if answer is :deadlock { none } else { some(Dispatch.now()) }
   if until != from {
     @waits.push(Wait {
       spell: Spell { run, from, until },
@@ -53,7 +53,7 @@ pub fn Journal.wait_for_turn(
     })
   }
 
-  reason
+  answer
 }
 
 pub fn Journal.begin_hold(edit self, run: Run) {

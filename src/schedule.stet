@@ -14,16 +14,19 @@ pub type Seconds = Int where 0 <= it
 
 pub shared port Dispatch = Schedule {
   now,
-  set_state,
-  wake_reason,
+  begin_wait,
+  end_task,
+  is_running,
+  answer,
   take_kept_back,
   is_quiet,
   wake_next,
 }
 
-pub type Wake =
-  | alarm     // The time that the mover named has come, or the mover that it named has ended.
+// How a wait for track ends.
+pub type Answer =
   | turn      // Its sections are free, and stay so until it next waits.
+  | gave_up   // The time at which it gives up has come.
   | deadlock  // Its sections will never be free.
 
 // Only a train has a `course`, which is the one that it would be on once it had taken the run.
@@ -32,11 +35,15 @@ pub data Request { run: Run, since: Seconds, course: Course? }
 // A time for which a train's next section was free, but taking it would have shut in `for_train`.
 pub data KeptBack { for_train: MoverId, from: Seconds, until: Seconds }
 
-pub type State =
-  | running(Wake)
+// What a mover waits for.
+pub type Awaited = time(Seconds) | leader(MoverId) | turn(Request, give_up_at: Seconds?)
+
+// What a mover's task is doing.
+type State =
+  | running(Answer?)  // It has an answer if its latest wait was for track.
   | waiting(request: Request?, alarm: Seconds?)
   | following(leader: MoverId)
-  | finished
+  | ended
 
 pub type Schedule {
   time: Seconds,
@@ -56,13 +63,13 @@ pub type Schedule {
     }
   }
 
-const state_changed = tasks.Notify.new()
+const mover_stopped = tasks.Notify.new()
 const mover_woken = tasks.Notify.new()
 
 pub fn Schedule.new(mover_count: Size, is_regulated: Bool = false) -> Schedule {
   Schedule {
     time: 0,
-    states: List.filled(mover_count, :running(:alarm)),
+    states: List.filled(mover_count, :running(none)),
     regulator: if is_regulated { Regulator.new() } else { none },
     kept_back: List.filled(mover_count, []),
   }
@@ -70,28 +77,38 @@ pub fn Schedule.new(mover_count: Size, is_regulated: Bool = false) -> Schedule {
 
 fn Schedule.now(self) -> Seconds { @time }
 
-fn Schedule.set_state(edit self, mover: MoverId, state: State) {
-  require state.alarm() is not some(time) or time >= @time
+// A mover whose leader has already ended has nothing to wait for, and goes on running.
+fn Schedule.begin_wait(edit self, mover: MoverId, awaited: Awaited) {
+  require awaited is not :time(time) | :turn(_, some(time)) or time >= @time
 
-  @states[mover] = state
-  if state is :following(leader) and @states[leader] is :finished { @wake(mover, :alarm) }
-  if state is :finished {
-    if edit @regulator is some(rules) { rules.forget(mover) }
-    @wake_followers(mover)
+  match awaited {
+    :time(time) => @states[mover] = :waiting(none, time)
+    :leader(leader) => if @states[leader] is not :ended { @states[mover] = :following(leader) }
+    :turn(request, give_up_at) => @states[mover] = :waiting(request, give_up_at)
   }
 
-  state_changed.wake_all()
+  mover_stopped.wake_all()
+}
+
+// Takes a mover out of the night, and lets its followers go.
+fn Schedule.end_task(edit self, mover: MoverId) {
+  @states[mover] = :ended
+  if edit @regulator is some(rules) { rules.forget(mover) }
+  @wake_followers(mover)
+  mover_stopped.wake_all()
 }
 
 // They're woken at once, so that they've asked for their sections before any turn is given.
 fn Schedule.wake_followers(edit self, leader: MoverId) {
   for mover in 0..@states.size {
-    if @states[mover] is :following(followed) and followed == leader { @wake(mover, :alarm) }
+    if @states[mover] is :following(followed) and followed == leader { @wake(mover) }
   }
 }
 
-fn Schedule.wake_reason(self, mover: MoverId) -> Wake? {
-  if @states[mover] is :running(reason) { reason } else { none }
+fn Schedule.is_running(self, mover: MoverId) -> Bool { @states[mover] is :running(_) }
+
+fn Schedule.answer(self, mover: MoverId) -> Answer? {
+  if @states[mover] is :running(answer) { answer } else { none }
 }
 
 fn Schedule.take_kept_back(edit self, mover: MoverId) -> List<KeptBack> {
@@ -166,8 +183,8 @@ fn add_or_lengthen(edit spells: List<KeptBack>, next: KeptBack) {
   }
 }
 
-fn Schedule.wake(edit self, mover: MoverId, reason: Wake) {
-  @states[mover] = :running(reason)
+fn Schedule.wake(edit self, mover: MoverId, answer: Answer? = none) {
+  @states[mover] = :running(answer)
   mover_woken.derive(mover).wake_all()
 }
 
@@ -182,7 +199,7 @@ fn Schedule.give_turn(edit self, mover: MoverId) {
   @wake(mover, :turn)
 }
 
-// Wakes whoever goes next, moving the clock on if need be. Returns false once all have finished.
+// Wakes whoever goes next, moving the clock on if need be. Returns false once all have ended.
 fn Schedule.wake_next(edit self) -> Bool {
   next_alarm = @next_alarm()
 
@@ -193,7 +210,8 @@ fn Schedule.wake_next(edit self) -> Bool {
     @note_kept_back(until: time)
     @time = time
     for mover in 0..@states.size {
-      if @states[mover].alarm() == time { @wake(mover, :alarm) }
+      if @states[mover].alarm() != time { continue }
+      @wake(mover, if @states[mover] is :waiting(some(_), _) { :gave_up } else { none })
     }
   } else {
     for mover in 0..@states.size {
@@ -206,7 +224,7 @@ fn Schedule.wake_next(edit self) -> Bool {
 
 fn dispatch() {
   loop {
-    if not state_changed.wait_until(forever, () => Dispatch.is_quiet()) {
+    if not mover_stopped.wait_until(forever, () => Dispatch.is_quiet()) {
       panic("nothing cancels the dispatcher")
     }
 
@@ -219,7 +237,7 @@ pub fn run_movers<T>(mover_count: Size, f: concurrent fn(MoverId) -> T) -> List<
   (results, _) = tasks.all(
     () => tasks.map_index(mover_count, mover => {
       outcome = f(mover)
-      Dispatch.set_state(mover, :finished)
+      Dispatch.end_task(mover)
       outcome
     }),
     () => dispatch(),
@@ -228,11 +246,12 @@ pub fn run_movers<T>(mover_count: Size, f: concurrent fn(MoverId) -> T) -> List<
   results
 }
 
-fn wait(mover: MoverId, state: State) -> Wake {
-  Dispatch.set_state(mover, state)
-  :ok(reason) = mover_woken.derive(mover).wait_for_item(() => Dispatch.wake_reason(mover))
-    else panic("nothing cancels a mover")
-  reason
+// Lets the other tasks run until the mover is woken.
+fn wait(mover: MoverId, awaited: Awaited) {
+  Dispatch.begin_wait(mover, awaited)
+  if not mover_woken.derive(mover).wait_until(forever, () => Dispatch.is_running(mover)) {
+    panic("nothing cancels a mover")
+  }
 }
 
 // This task read that time from the clock, and hasn't waited since.
@@ -242,13 +261,13 @@ pub spec fn is_now(time: Seconds) -> Bool {
     and after wait returned _ { Dispatch.now called }
 }
 
-pub fn sleep_until(mover: MoverId, time: Seconds) { _ = wait(mover, :waiting(none, time)) }
+pub fn sleep_until(mover: MoverId, time: Seconds) { wait(mover, :time(time)) }
 
 pub fn sleep(mover: MoverId, duration: Seconds) { sleep_until(mover, Dispatch.now() + duration) }
 
 // Waits until the leader's task has ended, as even a stuck train's does. Movers mustn't wait for
 // each other in a circle.
-pub fn wait_for_end(mover: MoverId, leader: MoverId) { _ = wait(mover, :following(leader)) }
+pub fn wait_for_end(mover: MoverId, leader: MoverId) { wait(mover, :leader(leader)) }
 
 // Waits until it's this mover's turn to reserve the run, or else until `give_up_at`.
 pub fn wait_for_turn(
@@ -256,6 +275,7 @@ pub fn wait_for_turn(
   run: Run,
   give_up_at: Seconds? = none,
   course: Course? = none,
-) -> Wake {
-  wait(mover, :waiting(Request { run, since: Dispatch.now(), course }, give_up_at))
+) -> Answer {
+  wait(mover, :turn(Request { run, since: Dispatch.now(), course }, give_up_at))
+  Dispatch.answer(mover) else panic("only an answer ends a wait for track")
 }

@@ -7,16 +7,16 @@ const only_section = Run.single(1)
 data Visit { start: Seconds, stay: Seconds?, give_up_at: Seconds? = none, leader: MoverId? = none }
 
 // Returns how and when each mover's wait for the section ended, under many orders of the tasks.
-fn visit_all(visits: [Visit]) -> List<(Wake, Seconds)> {
+fn visit_all(visits: [Visit]) -> List<(Answer, Seconds)> {
   possession = Possession.new(only_section, visits.map(_ => false))
   with Line = possession, Dispatch = Schedule.new(visits.size) {
     simulate(only: [], () => run_movers(visits.size, mover => {
       visit = visits[mover]
       sleep_until(mover, visit.start)
       if visit.leader is some(leader) { wait_for_end(mover, leader) }
-      reason = wait_for_turn(mover, only_section, visit.give_up_at)
+      answer = wait_for_turn(mover, only_section, visit.give_up_at)
       woken_at = Dispatch.now()
-      if reason is :turn {
+      if answer is :turn {
         expect Line.reserve(mover, only_section)
         if visit.stay is some(stay) {
           sleep(mover, stay)
@@ -24,7 +24,7 @@ fn visit_all(visits: [Visit]) -> List<(Wake, Seconds)> {
         }
       }
 
-      (reason, woken_at)
+      (answer, woken_at)
     }))
   }
 }
@@ -45,7 +45,7 @@ test "a mover gives up at its time, even if the section comes free just then" {
     Visit { start: 1, stay: 5, give_up_at: 10 },
     Visit { start: 2, stay: 5, give_up_at: 11 },
   ]
-  expect visit_all(visits) == [(:turn, 0), (:alarm, 10), (:turn, 10)]
+  expect visit_all(visits) == [(:turn, 0), (:gave_up, 10), (:turn, 10)]
 }
 
 test "waits that can never end are a deadlock, once nothing else is left to happen" {
@@ -74,7 +74,7 @@ test "a follower goes on once a deadlock has ended its leader's wait" {
     Visit { start: 1, stay: 5 },
     Visit { start: 0, stay: 5, give_up_at: 20, leader: 1 },
   ]
-  expect visit_all(visits) == [(:turn, 0), (:deadlock, 1), (:alarm, 20)]
+  expect visit_all(visits) == [(:turn, 0), (:deadlock, 1), (:gave_up, 20)]
 }
 
 test "a night with no movers ends at once" { expect visit_all([]).is_empty() }
