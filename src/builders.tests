@@ -1,7 +1,7 @@
 // Short ways to write a plan in a test.
+import ./night_clock { Seconds }
 import ./plan { Crew, Mover, Plan, Stop, Train, Window }
 import ./run { Run }
-import ./schedule { Seconds }
 
 pub fn sections(first: u8, last: u8) -> Run { Run { first, last } }
 

@@ -2,7 +2,7 @@
 import ./outcome { Ending, Journal, Outcome, Reason }
 import ./plan { Crew }
 import ./possession { Line, MoverId }
-import ./schedule { Dispatch, Seconds }
+import ./schedule { Dispatch }
 
 // Any abandon time has to be yet to come, since a crew that starts later is called off instead.
 pub fn run_crew(id: MoverId, crew: Crew) -> Outcome {

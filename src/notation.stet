@@ -1,7 +1,7 @@
 // How times, durations and the plan's other values are written.
+import ./night_clock { Seconds }
 import ./plan { Metres, Speed, Stop, TimeOfDay }
 import ./run { Run, Section }
-import ./schedule { Seconds }
 
 const day = 24 * 3600
 const duration_units: List<(Text, Int)> = [("h", 3600), ("min", 60), ("s", 1)]

@@ -1,7 +1,7 @@
 // What the planner intends for the night. Times are counted from the start of the possession.
+import ./night_clock { Seconds }
 import ./possession { MoverId }
 import ./run { Run, Section }
-import ./schedule { Seconds }
 
 // In seconds after midnight.
 pub type TimeOfDay = Int where 0 <= it < 86_400

@@ -1,11 +1,11 @@
 // Reads a plan file, and refuses a plan that can't be rehearsed. README.md describes the format.
 import unicode
+import ./night_clock { Seconds }
 import ./notation { parse_duration, parse_run, parse_time_of_day, show_run, show_time, time_since }
 import ./plan { Crew, Metres, Mover, Plan, Train, Window }
 import ./possession { MoverId }
 import ./rehearsal { latest_end }
 import ./run { Run }
-import ./schedule { Seconds }
 import ./statement { PlanError, Statement, parse_statements }
 
 const a_time = "a time such as 23:30"

@@ -1,11 +1,11 @@
 import ./builders { crew_at, following, plan_of, sections, train_via }
 import ./inspector { Account, Inspector }
 import ./model { model_outcomes }
+import ./night_clock { Seconds }
 import ./outcome { Ending, Spell }
 import ./plan { Crew, Mover }
 import ./run { Run }
 import ./samples { Sample, busy_plan, plans_with_followers, sample_plan }
-import ./schedule { Seconds }
 
 fn Night.endings(self) -> List<(Ending, Int)> {
   @outcomes.map(outcome => (outcome.ending, Int(outcome.ended_at)))

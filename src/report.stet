@@ -1,10 +1,10 @@
 // The report for the planner: the handback, the overruns, and then each mover's night.
 import ./delays { Cause, History, Hold }
+import ./night_clock { Seconds }
 import ./notation { show_duration, show_run, show_time }
 import ./outcome { Outcome, Reason, Spell, Wait }
 import ./plan { Mover, Plan, Window }
 import ./rehearsal { Night }
-import ./schedule { Seconds }
 import ./verdict { Overrun, lateness }
 
 pub fn report(plan: Plan, night: Night) -> Text {

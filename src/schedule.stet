@@ -1,16 +1,14 @@
-// The simulated clock, and the tasks' waits on it.
+// Runs the movers' tasks, and decides which of them is woken next.
 //
 // Each mover is a task that runs until it has to wait, for a time, for sections or for another
 // mover to end. Once they're all waiting, the dispatcher decides who goes next. Sections are
 // offered to one mover at a time, so the order in which tasks happen to run never affects who gets
 // them.
 import tasks
+import ./night_clock { NightClock, Seconds }
 import ./possession { Line, MoverId }
 import ./regulator { Course, Regulator }
 import ./run { Run }
-
-// A length of time, or a time that's counted from the start of the possession.
-pub type Seconds = Int where 0 <= it
 
 pub shared port Dispatch = Schedule {
   now,
@@ -41,25 +39,22 @@ pub type Awaited = time(Seconds) | leader(MoverId) | turn(Request, give_up_at: S
 // What a mover's task is doing.
 type State =
   | running(Answer?)  // It has an answer if its latest wait was for track.
-  | waiting(request: Request?, alarm: Seconds?)
+  | sleeping
+  | queuing(Request)
   | following(leader: MoverId)
   | ended
 
 pub type Schedule {
-  time: Seconds,
+  clock: NightClock,
   states: List<State>,
   regulator: Regulator?,            // There's one only on a night when trains are kept back.
   kept_back: List<List<KeptBack>>,  // Each mover's, in the wait that it's in now.
 }
-  // The clock never passes an alarm.
-  claim every state in @states {
-    if state.alarm() is some(alarm) { alarm >= @time }
-  }
-  claim every method { @time >= old @time }
-  // Nor does it pass one in the step that wakes its mover.
+  // The clock never goes back, or past an alarm, even in the step that wakes its mover.
+  claim every method { @clock.now >= old @clock.now }
   claim every method {
-    every state in old @states {
-      if state.alarm() is some(alarm) { alarm >= @time }
+    every alarm in old @clock.alarms {
+      if alarm is some(time) { time >= @clock.now }
     }
   }
 
@@ -68,23 +63,27 @@ const mover_woken = tasks.Notify.new()
 
 pub fn Schedule.new(mover_count: Size, is_regulated: Bool = false) -> Schedule {
   Schedule {
-    time: 0,
+    clock: NightClock.new(mover_count),
     states: List.filled(mover_count, :running(none)),
     regulator: if is_regulated { Regulator.new() } else { none },
     kept_back: List.filled(mover_count, []),
   }
 }
 
-fn Schedule.now(self) -> Seconds { @time }
+fn Schedule.now(self) -> Seconds { @clock.now }
 
 // A mover whose leader has already ended has nothing to wait for, and goes on running.
 fn Schedule.begin_wait(edit self, mover: MoverId, awaited: Awaited) {
-  require awaited is not :time(time) | :turn(_, some(time)) or time >= @time
-
   match awaited {
-    :time(time) => @states[mover] = :waiting(none, time)
+    :time(time) => {
+      @states[mover] = :sleeping
+      @clock.set_alarm(mover, time)
+    }
     :leader(leader) => if @states[leader] is not :ended { @states[mover] = :following(leader) }
-    :turn(request, give_up_at) => @states[mover] = :waiting(request, give_up_at)
+    :turn(request, give_up_at) => {
+      @states[mover] = :queuing(request)
+      if give_up_at is some(time) { @clock.set_alarm(mover, time) }
+    }
   }
 
   mover_stopped.wake_all()
@@ -117,12 +116,6 @@ fn Schedule.take_kept_back(edit self, mover: MoverId) -> List<KeptBack> {
 
 fn Schedule.is_quiet(self) -> Bool { not @states.any(state => state is :running(_)) }
 
-fn State.alarm(self) -> Seconds? {
-  if self is :waiting(_, alarm) { alarm } else { none }
-}
-
-fn Schedule.next_alarm(self) -> Seconds? { @states.filter_map(state => state.alarm()).min() }
-
 // Returns the train that the request has to be kept back for, if there is one.
 fn Schedule.kept_back_for(self, request: Request) -> MoverId? {
   (try @regulator).shut_in_by(try request.course)
@@ -134,7 +127,7 @@ spec fn Schedule.leaves_way_out(self, request: Request) -> Bool {
 }
 
 spec fn Schedule.may_have_turn(self, mover: MoverId) -> Bool {
-  mover < @states.size and @states[mover] is :waiting(some(request), _) and @leaves_way_out(request)
+  mover < @states.size and @states[mover] is :queuing(request) and @leaves_way_out(request)
 }
 
 fn Schedule.may_go(self, request: Request) -> Bool {
@@ -151,7 +144,7 @@ fn Schedule.next_turn(self) -> MoverId? {
 
   var best: MoverId? = none, best_since = Int.max_value()
   for mover, state in @states {
-    :waiting(some(request), _) = state else continue
+    :queuing(request) = state else continue
     if request.since < best_since and @may_go(request) {
       best = mover
       best_since = request.since
@@ -163,13 +156,13 @@ fn Schedule.next_turn(self) -> MoverId? {
 
 // Notes who's kept back from now until the clock's next time. This second's moves have to be over.
 fn Schedule.note_kept_back(edit self, until: Seconds) {
-  if @regulator is none or until == @time { return }
+  if @regulator is none or until == @clock.now { return }
   for mover in 0..@states.size {
-    :waiting(some(request), _) = @states[mover] else continue
+    :queuing(request) = @states[mover] else continue
     if not Line.can_grant(request.run) { continue }
 
     for_train = @kept_back_for(request) else panic("whoever may go has gone")
-    add_or_lengthen(edit @kept_back[mover], KeptBack { for_train, from: @time, until })
+    add_or_lengthen(edit @kept_back[mover], KeptBack { for_train, from: @clock.now, until })
   }
 }
 
@@ -185,13 +178,14 @@ fn add_or_lengthen(edit spells: List<KeptBack>, next: KeptBack) {
 
 fn Schedule.wake(edit self, mover: MoverId, answer: Answer? = none) {
   @states[mover] = :running(answer)
+  @clock.cancel_alarm(mover)
   mover_woken.derive(mover).wake_all()
 }
 
 fn Schedule.give_turn(edit self, mover: MoverId) {
   proved require @may_have_turn(mover)
 
-  if @states[mover] is :waiting(some(Request { course: some(move), .. }), _)
+  if @states[mover] is :queuing(Request { course: some(move), .. })
       and edit @regulator is some(rules) {
     rules.allow(move)
   }
@@ -201,21 +195,21 @@ fn Schedule.give_turn(edit self, mover: MoverId) {
 
 // Wakes whoever goes next, moving the clock on if need be. Returns false once all have ended.
 fn Schedule.wake_next(edit self) -> Bool {
-  next_alarm = @next_alarm()
+  next_alarm = @clock.next_alarm()
 
   // Alarms go first, so that everyone who acts at this time has asked before any turn is given.
-  if next_alarm != @time and @next_turn() is some(mover) {
+  if next_alarm != @clock.now and @next_turn() is some(mover) {
     @give_turn(mover)
   } else if next_alarm is some(time) {
     @note_kept_back(until: time)
-    @time = time
+    @clock.advance_to(time)
     for mover in 0..@states.size {
-      if @states[mover].alarm() != time { continue }
-      @wake(mover, if @states[mover] is :waiting(some(_), _) { :gave_up } else { none })
+      if not @clock.is_ringing_for(mover) { continue }
+      @wake(mover, if @states[mover] is :queuing(_) { :gave_up } else { none })
     }
   } else {
     for mover in 0..@states.size {
-      if @states[mover] is :waiting(_, _) { @wake(mover, :deadlock) }
+      if @states[mover] is :queuing(_) { @wake(mover, :deadlock) }
     }
   }
 

@@ -1,10 +1,11 @@
 // An engineering train's task.
+import ./night_clock { Seconds }
 import ./outcome { Journal, Outcome }
 import ./plan { Metres, Plan, Speed, Stop, Train }
 import ./possession { Line, MoverId }
 import ./regulator { Course }
 import ./run { Run, Section }
-import ./schedule { Dispatch, Seconds }
+import ./schedule { Dispatch }
 
 // The sections that this task has asked for so far, in order. It stops if one is refused.
 spec fn taken() -> [Int] { Line.reserve.calls.map(call => Int(call.args.run.first)) }

@@ -1,9 +1,9 @@
 // Whether the night is on time, and who overruns.
+import ./night_clock { Seconds }
 import ./outcome { Outcome }
 import ./plan { Window }
 import ./possession { MoverId }
 import ./rehearsal { Night }
-import ./schedule { Seconds }
 
 // `late_by` is none for a train that never leaves.
 pub data Overrun { mover: MoverId, late_by: Seconds? }
