@@ -1,9 +1,9 @@
 // Explains a wait by the holds that were in its way, and by the times when it was kept back.
+import ./kept_back { KeptBack }
 import ./night_clock { Seconds }
 import ./outcome { Outcome, Spell, Wait }
 import ./possession { MoverId }
 import ./run { Run }
-import ./schedule { KeptBack }
 
 // A mover's hold, or as the cause of a delay, the part of it that was in the way.
 pub data Hold { holder: MoverId, spell: Spell }

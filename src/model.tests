@@ -1,9 +1,9 @@
 // A slow, plain rehearsal to compare the real one with. It has no tasks, and visits every second.
+import ./kept_back { KeptBack }
 import ./model_way_out { model_shut_in }
 import ./outcome { Ending, Journal, Outcome, Reason, Spell, Wait }
 import ./plan { Crew, Mover, Plan, Train }
 import ./run { Run }
-import ./schedule { KeptBack }
 
 // A run that a mover needs, and how long it stays there. A crew has one leg, and a train has one
 // for each section that it enters.

@@ -1,9 +1,10 @@
 // What happened to one mover in the night, as its task recorded it.
+import ./kept_back { KeptBack }
 import ./night_clock { Seconds }
 import ./possession { MoverId }
 import ./regulator { Course }
 import ./run { Run }
-import ./schedule { Answer, Dispatch, KeptBack }
+import ./schedule { Answer, Dispatch }
 
 // A time for which a run was held or waited for. `until` is none if a deadlock means it never ends.
 pub data Spell { run: Run, from: Seconds, until: Seconds? }

@@ -5,10 +5,12 @@
 // offered to one mover at a time, so the order in which tasks happen to run never affects who gets
 // them.
 import tasks
+import ./kept_back { KeptBack, KeptBackLog }
 import ./night_clock { NightClock, Seconds }
-import ./possession { Line, MoverId }
-import ./regulator { Course, Regulator }
+import ./possession { MoverId }
+import ./regulator { Course }
 import ./run { Run }
+import ./track_queue { Request, TrackQueue }
 
 pub shared port Dispatch = Schedule {
   now,
@@ -27,28 +29,21 @@ pub type Answer =
   | gave_up   // The time at which it gives up has come.
   | deadlock  // Its sections will never be free.
 
-// Only a train has a `course`, which is the one that it would be on once it had taken the run.
-pub data Request { run: Run, since: Seconds, course: Course? }
-
-// A time for which a train's next section was free, but taking it would have shut in `for_train`.
-pub data KeptBack { for_train: MoverId, from: Seconds, until: Seconds }
-
 // What a mover waits for.
 pub type Awaited = time(Seconds) | leader(MoverId) | turn(Request, give_up_at: Seconds?)
 
 // What a mover's task is doing.
 type State =
   | running(Answer?)  // It has an answer if its latest wait was for track.
-  | sleeping
-  | queuing(Request)
+  | waiting           // It has set an alarm, or joined the queue, or both.
   | following(leader: MoverId)
   | ended
 
 pub type Schedule {
-  clock: NightClock,
   states: List<State>,
-  regulator: Regulator?,            // There's one only on a night when trains are kept back.
-  kept_back: List<List<KeptBack>>,  // Each mover's, in the wait that it's in now.
+  clock: NightClock,
+  queue: TrackQueue,
+  kept_back: KeptBackLog,
 }
   // The clock never goes back, or past an alarm, even in the step that wakes its mover.
   claim every method { @clock.now >= old @clock.now }
@@ -63,10 +58,10 @@ const mover_woken = tasks.Notify.new()
 
 pub fn Schedule.new(mover_count: Size, is_regulated: Bool = false) -> Schedule {
   Schedule {
-    clock: NightClock.new(mover_count),
     states: List.filled(mover_count, :running(none)),
-    regulator: if is_regulated { Regulator.new() } else { none },
-    kept_back: List.filled(mover_count, []),
+    clock: NightClock.new(mover_count),
+    queue: TrackQueue.new(mover_count, is_regulated),
+    kept_back: KeptBackLog.new(mover_count),
   }
 }
 
@@ -76,12 +71,13 @@ fn Schedule.now(self) -> Seconds { @clock.now }
 fn Schedule.begin_wait(edit self, mover: MoverId, awaited: Awaited) {
   match awaited {
     :time(time) => {
-      @states[mover] = :sleeping
+      @states[mover] = :waiting
       @clock.set_alarm(mover, time)
     }
     :leader(leader) => if @states[leader] is not :ended { @states[mover] = :following(leader) }
     :turn(request, give_up_at) => {
-      @states[mover] = :queuing(request)
+      @states[mover] = :waiting
+      @queue.join(mover, request)
       if give_up_at is some(time) { @clock.set_alarm(mover, time) }
     }
   }
@@ -92,7 +88,7 @@ fn Schedule.begin_wait(edit self, mover: MoverId, awaited: Awaited) {
 // Takes a mover out of the night, and lets its followers go.
 fn Schedule.end_task(edit self, mover: MoverId) {
   @states[mover] = :ended
-  if edit @regulator is some(rules) { rules.forget(mover) }
+  @queue.record_exit(mover)
   @wake_followers(mover)
   mover_stopped.wake_all()
 }
@@ -111,109 +107,50 @@ fn Schedule.answer(self, mover: MoverId) -> Answer? {
 }
 
 fn Schedule.take_kept_back(edit self, mover: MoverId) -> List<KeptBack> {
-  replace(edit @kept_back[mover], [])
+  @kept_back.take_entries(mover)
 }
 
 fn Schedule.is_quiet(self) -> Bool { not @states.any(state => state is :running(_)) }
-
-// Returns the train that the request has to be kept back for, if there is one.
-fn Schedule.kept_back_for(self, request: Request) -> MoverId? {
-  (try @regulator).shut_in_by(try request.course)
-}
-
-// A crew's request always passes, and so does any request on a night that isn't regulated.
-spec fn Schedule.leaves_way_out(self, request: Request) -> Bool {
-  @regulator is not some(rules) or request.course is not some(move) or rules.leaves_way_out(move)
-}
-
-spec fn Schedule.may_have_turn(self, mover: MoverId) -> Bool {
-  mover < @states.size and @states[mover] is :queuing(request) and @leaves_way_out(request)
-}
-
-fn Schedule.may_go(self, request: Request) -> Bool {
-  // Nothing holds a mover up but a section that's held, or a move that would leave no way out.
-  claim result == (Line.can_grant(request.run) returned true and @leaves_way_out(request))
-
-  Line.can_grant(request.run) and @kept_back_for(request) is none
-}
-
-// Of the movers that may go, returns the one that has waited longest, or on a tie, the one that's
-// first in the plan.
-fn Schedule.next_turn(self) -> MoverId? {
-  claim if result is some(mover) { @may_have_turn(mover) }
-
-  var best: MoverId? = none, best_since = Int.max_value()
-  for mover, state in @states {
-    :queuing(request) = state else continue
-    if request.since < best_since and @may_go(request) {
-      best = mover
-      best_since = request.since
-    }
-  }
-
-  best
-}
-
-// Notes who's kept back from now until the clock's next time. This second's moves have to be over.
-fn Schedule.note_kept_back(edit self, until: Seconds) {
-  if @regulator is none or until == @clock.now { return }
-  for mover in 0..@states.size {
-    :queuing(request) = @states[mover] else continue
-    if not Line.can_grant(request.run) { continue }
-
-    for_train = @kept_back_for(request) else panic("whoever may go has gone")
-    add_or_lengthen(edit @kept_back[mover], KeptBack { for_train, from: @clock.now, until })
-  }
-}
-
-fn add_or_lengthen(edit spells: List<KeptBack>, next: KeptBack) {
-  if edit spells.last() is some(last)
-      and last.for_train == next.for_train
-      and last.until == next.from {
-    last.until = next.until
-  } else {
-    spells.push(next)
-  }
-}
-
-fn Schedule.wake(edit self, mover: MoverId, answer: Answer? = none) {
-  @states[mover] = :running(answer)
-  @clock.cancel_alarm(mover)
-  mover_woken.derive(mover).wake_all()
-}
-
-fn Schedule.give_turn(edit self, mover: MoverId) {
-  proved require @may_have_turn(mover)
-
-  if @states[mover] is :queuing(Request { course: some(move), .. })
-      and edit @regulator is some(rules) {
-    rules.allow(move)
-  }
-
-  @wake(mover, :turn)
-}
 
 // Wakes whoever goes next, moving the clock on if need be. Returns false once all have ended.
 fn Schedule.wake_next(edit self) -> Bool {
   next_alarm = @clock.next_alarm()
 
   // Alarms go first, so that everyone who acts at this time has asked before any turn is given.
-  if next_alarm != @clock.now and @next_turn() is some(mover) {
-    @give_turn(mover)
+  if next_alarm != @clock.now and @queue.next_turn() is some(mover) {
+    @queue.record_move(mover)
+    @wake(mover, :turn)
   } else if next_alarm is some(time) {
     @note_kept_back(until: time)
     @clock.advance_to(time)
     for mover in 0..@states.size {
       if not @clock.is_ringing_for(mover) { continue }
-      @wake(mover, if @states[mover] is :queuing(_) { :gave_up } else { none })
+      @wake(mover, if @queue.has(mover) { :gave_up } else { none })
     }
   } else {
     for mover in 0..@states.size {
-      if @states[mover] is :queuing(_) { @wake(mover, :deadlock) }
+      if @queue.has(mover) { @wake(mover, :deadlock) }
     }
   }
 
   not @is_quiet()
+}
+
+// Notes who's kept back from now until the clock's next time. This second's moves have to be over.
+fn Schedule.note_kept_back(edit self, until: Seconds) {
+  if not @queue.is_regulated() or until == @clock.now { return }
+  for mover in 0..@states.size {
+    for_train = @queue.kept_back_for(mover) else continue
+    @kept_back.add(mover, KeptBack { for_train, from: @clock.now, until })
+  }
+}
+
+// Ends the mover's wait, whatever it was waiting for.
+fn Schedule.wake(edit self, mover: MoverId, answer: Answer? = none) {
+  @clock.cancel_alarm(mover)
+  @queue.leave(mover)
+  @states[mover] = :running(answer)
+  mover_woken.derive(mover).wake_all()
 }
 
 fn dispatch() {

@@ -1,4 +1,4 @@
-import ./possession { Possession }
+import ./possession { Line, Possession }
 
 const only_section = Run.single(1)
 
