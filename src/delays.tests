@@ -1,7 +1,8 @@
+import sim
 import ./builders { crew_at, following, plan_of, sections, train_via }
 import ./model_report { started_after }
 import ./rehearsal { rehearse }
-import ./samples { Sample, busy_plan, plans_with_followers, sample_plan }
+import ./samples { each_plan }
 
 fn first_causes(outcomes: [Outcome], waiter: Int) -> List<Cause> {
   History.new(outcomes).causes(outcomes[waiter].journal.waits[0], outcomes[waiter].ended_at)
@@ -41,32 +42,10 @@ fn Spell.cells(self, horizon: Int) -> List<(Int, Int)> {
   cells
 }
 
-test "every second of a wait is put down to exactly those who were in the way" (sample: Sample) {
-  expect_waits_explained(rehearse(sample_plan(sample)).outcomes)
-}
-
-test "every second of a busy night's waits is put down to those in the way" (seed: u32) {
-  expect_waits_explained(rehearse(busy_plan(seed)).outcomes)
-}
-
-test "on a regulated night, a wait is put down to holders or to being kept back" (
-  sample: Sample,
-  seed: u32,
+test "every second of a wait is put down to exactly those in the way, or to being kept back" (
+  seed: sim.Seed,
 ) {
-  for generated in [sample_plan(sample), busy_plan(seed)] {
-    expect_waits_explained(rehearse(generated, is_regulated: true).outcomes)
-  }
-}
-
-test "with followers too, every second of a wait is explained" (sample: Sample, seed: u32) {
-  for generated in plans_with_followers(sample, seed) {
-    for is_regulated in [false, true] {
-      expect_waits_explained(rehearse(generated, is_regulated).outcomes)
-    }
-  }
-}
-
-fn expect_waits_explained(outcomes: [Outcome]) {
+  outcomes = rehearse(each_plan(seed), is_regulated: each(false, true)).outcomes
   history = History.new(outcomes)
   horizon = (outcomes.map(outcome => Int(outcome.ended_at)).max() else 0) + 2
 

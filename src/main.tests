@@ -1,8 +1,8 @@
 // These tests run the real main on a simulated machine.
+import sim
 import server/scenarios { CommandResult, run_command, start_command }
 import ./model_report { model_report }
-import ./plan { Plan }
-import ./samples { Sample, busy_plan, plans_with_followers, sample_plan }
+import ./samples { each_plan }
 import ./written { write_plan }
 
 const example_plan: [u8] = embed "../examples/relaying.plan"
@@ -35,34 +35,15 @@ test "only a handback that's on time exits with 0" with scenarios {
   })
 }
 
-fn expect_as_modelled(generated: Plan, is_regulated: Bool) {
+test "a generated plan gets the model's report and exit code" (seed: sim.Seed) with scenarios {
+  generated = each_plan(seed)
+  is_regulated = each(false, true)
+  args = if is_regulated { "--regulate" } else { "" }
   expected = model_report(generated, is_regulated)
   with_tool(() => {
-    expect run_command(if is_regulated { "--regulate" } else { "" }, input: write_plan(generated))
+    expect run_command(args, input: write_plan(generated))
       == CommandResult { exit_code: expected.exit_code, stdout: expected.report }
   })
-}
-
-test "a plan gets the model's report and exit code" (sample: Sample) with scenarios {
-  expect_as_modelled(sample_plan(sample), is_regulated: false)
-}
-
-test "a busy night gets the model's report and exit code" (seed: u32) with scenarios {
-  expect_as_modelled(busy_plan(seed), is_regulated: false)
-}
-
-test "a regulated plan gets the model's report and exit code" (sample: Sample) with scenarios {
-  expect_as_modelled(sample_plan(sample), is_regulated: true)
-}
-
-test "a busy regulated night gets the model's report and exit code" (seed: u32) with scenarios {
-  expect_as_modelled(busy_plan(seed), is_regulated: true)
-}
-
-test "followers get the model's report and exit code" (sample: Sample, seed: u32) with scenarios {
-  for generated in plans_with_followers(sample, seed) {
-    for is_regulated in [false, true] { expect_as_modelled(generated, is_regulated) }
-  }
 }
 
 fn refused(message: Str) -> CommandResult {

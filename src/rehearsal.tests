@@ -1,3 +1,4 @@
+import sim
 import ./builders { crew_at, following, plan_of, sections, train_via }
 import ./inspector { Account, Inspector }
 import ./model { model_outcomes }
@@ -5,7 +6,7 @@ import ./night_clock { Seconds }
 import ./outcome { Ending, Spell }
 import ./plan { Crew, Mover }
 import ./run { Run }
-import ./samples { Sample, busy_plan, plans_with_followers, sample_plan }
+import ./samples { each_plan }
 
 fn Night.endings(self) -> List<(Ending, Int)> {
   @outcomes.map(outcome => (outcome.ending, Int(outcome.ended_at)))
@@ -230,41 +231,9 @@ test "a crew that's abandoned because of a deadlock lets its follower start" {
   expect night.endings()[3] == (:completed, 50)
 }
 
-test "in any order of the tasks, a night goes as the plain model says" (sample: Sample) {
-  expect_as_modelled(sample_plan(sample), is_regulated: false)
-}
-
-test "in any order of the tasks, a busy night goes as the plain model says" (seed: u32) {
-  expect_as_modelled(busy_plan(seed), is_regulated: false)
-}
-
-test "in any order of the tasks, a regulated night goes as the plain model says" (sample: Sample) {
-  expect_as_modelled(sample_plan(sample), is_regulated: true)
-}
-
-test "in any order of the tasks, a busy regulated night goes as the model says" (seed: u32) {
-  expect_as_modelled(busy_plan(seed), is_regulated: true)
-}
-
-test "in any order of the tasks, followers go as the model says" (sample: Sample, seed: u32) {
-  for generated in plans_with_followers(sample, seed) {
-    for is_regulated in [false, true] { expect_as_modelled(generated, is_regulated) }
-  }
-}
-
-fn plans_of_each_kind(sample: Sample, seed: u32) -> List<Plan> {
-  plans_with_followers(sample, seed) + [sample_plan(sample), busy_plan(seed)]
-}
-
-test "every train leaves on a regulated night, and there's a handback" (sample: Sample, seed: u32) {
-  for generated in plans_of_each_kind(sample, seed) {
-    night = rehearse(generated, is_regulated: true)
-    expect night.handback is not none
-    expect night.outcomes.all(outcome => outcome.ending is not :stuck(_) | :abandoned(:deadlock, _))
-  }
-}
-
-fn expect_as_modelled(generated: Plan, is_regulated: Bool) {
+test "in any order of the tasks, a night goes as the plain model says" (seed: sim.Seed) {
+  generated = each_plan(seed)
+  is_regulated = each(false, true)
   expected = model_outcomes(generated, is_regulated)
   night = simulate(only: [], () => rehearse(generated, is_regulated))
   expect night.outcomes == expected
@@ -276,13 +245,17 @@ fn expect_as_modelled(generated: Plan, is_regulated: Bool) {
   }
 }
 
-test "no night goes on past its latest end" (sample: Sample, seed: u32) {
-  for generated in plans_of_each_kind(sample, seed) {
-    for is_regulated in [false, true] {
-      night = rehearse(generated, is_regulated)
-      expect night.outcomes.all(outcome => outcome.ended_at <= latest_end(generated))
-    }
-  }
+test "every train leaves on a regulated night, and there's a handback" (seed: sim.Seed) {
+  night = rehearse(each_plan(seed), is_regulated: true)
+  expect night.handback is not none
+  expect night.outcomes.all(outcome => outcome.ending is not :stuck(_) | :abandoned(:deadlock, _))
+}
+
+test "no night goes on past its latest end" (seed: sim.Seed) {
+  generated = each_plan(seed)
+  is_regulated = each(false, true)
+  night = rehearse(generated, is_regulated)
+  expect night.outcomes.all(outcome => outcome.ended_at <= latest_end(generated))
 }
 
 test "the latest end is reached by movers that start at the deadline and go one at a time" {
@@ -334,25 +307,9 @@ fn is_safe(night_plan: Plan, accounts: [Account], can_hand_back: Bool) -> Bool {
   no_section_is_shared(accounts)
 }
 
-test "the safety rules hold at every step, in any order of the tasks" (sample: Sample) {
-  expect_safe(sample_plan(sample), is_regulated: false)
-}
-
-test "the safety rules hold at every step of a busy night" (seed: u32) {
-  expect_safe(busy_plan(seed), is_regulated: false)
-}
-
-test "the safety rules hold at every step of a busy regulated night" (seed: u32) {
-  expect_safe(busy_plan(seed), is_regulated: true)
-}
-
-test "the safety rules hold at every step of a night with followers" (sample: Sample, seed: u32) {
-  for generated in plans_with_followers(sample, seed) {
-    for is_regulated in [false, true] { expect_safe(generated, is_regulated) }
-  }
-}
-
-fn expect_safe(generated: Plan, is_regulated: Bool) {
+test "the safety rules hold at every step, in any order of the tasks" (seed: sim.Seed) {
+  generated = each_plan(seed)
+  is_regulated = each(false, true)
   accounts = generated.movers.map(_ => Account {})
   with Line = Inspector { possession: take_possession(generated), accounts } {
     _ = always(

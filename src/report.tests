@@ -1,6 +1,7 @@
+import sim
 import ./plan_file { parse_plan }
 import ./rehearsal { rehearse }
-import ./samples { Sample, plans_with_followers }
+import ./samples { each_plan }
 
 // At 6km/h, each section takes a minute.
 const track = """
@@ -339,12 +340,9 @@ fn expect_true_reasons(generated: Plan, night: Night) {
 }
 
 test "a crew is abandoned for a wait that's shown with its holder, or for a leader that was late" (
-  sample: Sample,
-  seed: u32,
+  seed: sim.Seed,
 ) {
-  for generated in plans_with_followers(sample, seed) {
-    for is_regulated in [false, true] {
-      expect_true_reasons(generated, rehearse(generated, is_regulated))
-    }
-  }
+  generated = each_plan(seed)
+  is_regulated = each(false, true)
+  expect_true_reasons(generated, rehearse(generated, is_regulated))
 }

@@ -1,74 +1,88 @@
 // Generated plans, crowded so that movers often meet, and often at the same second.
 import random
-import ./plan { Crew, Mover, Plan, Stop, TimeOfDay, Train, Window }
+import sim
+import ./plan { Crew, Mover, Plan, Stop, Train, Window }
 import ./run { Run, Section }
 
 // A section, counted from the first limit. On a shorter track, it wraps around.
-pub type Place = Int where 0 <= it < 8
-pub type Brief = Int where 0 <= it <= 6
-pub type Stops = List<(Place, Brief)> where it.size <= 2
+type Place = Int where 0 <= it < 8
+type Brief = Int where 0 <= it <= 6
+type Stops = List<(Place, Brief)> where it.size <= 2
+type Length = Int where 1 <= it <= 40
 
-pub table Pace | speed: Int {
-  slow         | 36_000_000
-  fast         | 72_000_000
-  imperial     | 16_093_440
+table Pace | speed: Int {
+  slow     | 36_000_000
+  fast     | 72_000_000
+  imperial | 16_093_440
 }
 
-pub type SampleJob =
+type SampleJob =
   | crew(Place, Place, setup: Brief, work: Brief, clearing: Brief, patience: Brief?)
   | train(enters_low: Bool, stops: Stops, leaves_low: Bool, pace: Pace)
 
-pub type SampleMovers = List<(Brief, SampleJob)> where it.size <= 7
-pub type Length = Int where 1 <= it <= 40
-pub type Lengths = List<Length> where 1 <= it.size <= 8
+const plans_per_seed = 32
 
-// No earlier than any `start` or `abandon`, so that the planner could have written the plan.
-pub type Due = Int where 19 <= it <= 40
+// Makes the test run once for each of the seed's plans, of every kind: samples and busy nights,
+// each with and without followers. Every property of a night is tried on all of them.
+//
+// A thorough run tries all 128 seeds, which makes 4,096 plans of each kind. A test with a parameter
+// of any other type would have far fewer inputs, since the kinds would share one allowance.
+pub fn each_plan(seed: sim.Seed) -> Plan {
+  is_busy = each(false, true)
+  has_followers = each(false, true)
+  var rng = random.new(Int(seed) * plans_per_seed + each(0..plans_per_seed))
 
-pub data Sample {
-  first: Section,
-  lengths: Lengths,
-  from: TimeOfDay,
-  due: Due,
-  movers: SampleMovers,
+  var generated = if is_busy { busy_plan(edit rng) } else { sample_plan(edit rng) }
+  if has_followers { add_followers(edit generated, edit rng) }
+  generated
 }
 
-pub fn sample_plan(sample: Sample) -> Plan {
-  window = Window { from: sample.from, due: sample.due }
-  plan_on(sample.first, sample.lengths, window, sample.movers)
+// A night with up to 7 movers, on any sections and at any time of day, often the most extreme.
+fn sample_plan(edit rng: random.Rng) -> Plan {
+  first = draw_up_to(edit rng, 4_294_967_295)
+  lengths: List<Length> = List.filled_by(1 + rng.below(8), _ => 1 + draw_up_to(edit rng, 39))
+  jobs: List<(Brief, SampleJob)> = List.filled_by(
+    rng.below(8),
+    _ => (draw_up_to(edit rng, 6), draw_job(edit rng, is_one_way: false)),
+  )
+
+  // `due` is no earlier than any `start` or `abandon`, so the planner could have written the plan.
+  window = Window { from: draw_up_to(edit rng, 86_399), due: 19 + draw_up_to(edit rng, 21) }
+  lay_out(first, lengths, window, jobs)
 }
 
-// A night with up to 20 movers, whose queues are longer than a Sample's, and which runs past
+// Half the time, this is one end of the range or the other.
+fn draw_up_to(edit rng: random.Rng, most: Int) -> Int {
+  if rng.below(2) == 0 { most * rng.below(2) } else { rng.below(most + 1) }
+}
+
+// A night with up to 20 movers, whose queues are longer than a sample's, and which runs past
 // midnight. On half of them the trains all run one way, since otherwise most would be deadlocked.
-pub fn busy_plan(seed: u32) -> Plan {
-  var rng = random.new(seed)
+fn busy_plan(edit rng: random.Rng) -> Plan {
   is_one_way = rng.below(2) == 0
   lengths: List<Length> = List.filled_by(1 + rng.below(8), _ => 1 + rng.below(40))
   jobs: List<(Brief, SampleJob)> =
     List.filled_by(1 + rng.below(20), _ => (rng.below(7), draw_job(edit rng, is_one_way)))
   window = Window { from: 86_399 - rng.below(30), due: 19 + rng.below(60) }
-  plan_on(rng.below(100), lengths, window, jobs)
+  lay_out(rng.below(100), lengths, window, jobs)
 }
 
-// The sample's plan and a busy one, in each of which about half the movers follow another, on an
-// earlier line or a later one.
-pub fn plans_with_followers(sample: Sample, seed: u32) -> List<Plan> {
-  var rng = random.new(seed), plans: List<Plan> = [sample_plan(sample), busy_plan(seed)]
-  for edit generated in plans {
-    var order = List.filled_by(generated.movers.size, id => id)
-    rng.shuffle(edit order)
-    for at in 1..order.size {
-      if rng.below(2) == 0 { generated.movers[order[at]].leader = order[rng.below(at)] }
-    }
+// Makes about half the movers follow another, on an earlier line or a later one.
+fn add_followers(edit generated: Plan, edit rng: random.Rng) {
+  var order = List.filled_by(generated.movers.size, id => id)
+  rng.shuffle(edit order)
+  for at in 1..order.size {
+    if rng.below(2) == 0 { generated.movers[order[at]].leader = order[rng.below(at)] }
   }
-
-  plans
 }
 
 fn draw_job(edit rng: random.Rng, is_one_way: Bool) -> SampleJob {
   if rng.below(2) == 0 {
     patience: Brief? = if rng.below(2) == 0 { rng.below(7) } else { none }
-    return :crew(rng.below(8), rng.below(8), rng.below(7), rng.below(7), rng.below(7), patience)
+
+    // Leaning to the ends makes a crew with nothing to do common enough to matter.
+    stages: List<Brief> = List.filled_by(3, _ => draw_up_to(edit rng, 6))
+    return :crew(rng.below(8), rng.below(8), stages[0], stages[1], stages[2], patience)
   }
 
   stops: Stops = List.filled_by(rng.below(if is_one_way { 2 } else { 3 }), _ => draw_stop(edit rng))
@@ -80,7 +94,7 @@ fn draw_job(edit rng: random.Rng, is_one_way: Bool) -> SampleJob {
 fn draw_stop(edit rng: random.Rng) -> (Place, Brief) { (rng.below(8), rng.below(7)) }
 
 // A track that would run past the highest section number is moved down to end there.
-fn plan_on(first: Section, lengths: [Length], window: Window, jobs: [(Brief, SampleJob)]) -> Plan {
+fn lay_out(first: Section, lengths: [Length], window: Window, jobs: [(Brief, SampleJob)]) -> Plan {
   last = min(first + lengths.size - 1, 4_294_967_295)
   limits = Run { first: last - lengths.size + 1, last }
   var movers = List<Mover>()
