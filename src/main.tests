@@ -8,72 +8,6 @@ import ./written { write_plan }
 const example_plan: [u8] = embed "../examples/relaying.plan"
 const example_report: [u8] = embed "../examples/relaying.report"
 
-const track = """
-  possession from=01:00 due=01:02 limits=1-2
-  section 1 length=100m
-  section 2 length=100m
-  """
-
-fn with_tool(scene: fn()) {
-  scenarios.run(main, autostart: false, files: [("plan", example_plan.utf8_lossy())], scene)
-}
-
-test "the example is rehearsed from a file, or from standard input" with scenarios {
-  expected = CommandResult { exit_code: 1, stdout: example_report.utf8_lossy() }
-  with_tool(() => {
-    expect run_command("plan") == expected
-    expect run_command("", input: example_plan.utf8_lossy()) == expected
-  })
-}
-
-test "only a handback that's on time exits with 0" with scenarios {
-  up = "{track}\ntrain Up route=1,2 speed=6km/h"
-  with_tool(() => {
-    expect run_command("", input: up).exit_code == 0
-    expect run_command("", input: "{up} start=01:00:01").exit_code == 1
-    expect run_command("", input: "{up}\ntrain Down route=2,1 speed=6km/h").exit_code == 1
-  })
-}
-
-test "a generated plan gets the model's report and exit code" (seed: sim.Seed) with scenarios {
-  generated = each_plan(seed)
-  is_regulated = each(false, true)
-  args = if is_regulated { "--regulate" } else { "" }
-  expected = model_report(generated, is_regulated)
-  with_tool(() => {
-    expect run_command(args, input: write_plan(generated))
-      == CommandResult { exit_code: expected.exit_code, stdout: expected.report }
-  })
-}
-
-fn refused(message: Str) -> CommandResult {
-  CommandResult { exit_code: 2, stderr: "rehearse: {message}\n" }
-}
-
-test "a plan that's missing or wrong exits with 2, and says why" with scenarios {
-  with_tool(() => {
-    expect run_command("x") == refused("\"x\": no such file or folder")
-    expect run_command("", input: "") == refused("the plan has no possession line")
-    expect run_command("", input: "{track}\ntrain Up route=1,2 speed=6")
-      == refused("line 4: speed=6: expected a speed such as 15km/h or 10mph")
-  })
-}
-
-test "a crew after a comment that ends in a lone CR isn't left out of the night" with scenarios {
-  plan = "{track}\n# Crews\rcrew A site=1 setup=1h work=3h clear=1h\r"
-  with_tool(() => {
-    expect run_command("", input: plan) == refused("line 4: a line has to end with LF or CR LF")
-  })
-}
-
-test "a reader that goes away ends the tool with 141" with scenarios {
-  with_tool(() => {
-    process = start_command("plan")
-    process.close_output()
-    expect process.wait_for_exit(1m) == 141
-  })
-}
-
 // A plan for a line whose sections each take a minute at 30km/h.
 fn plan_on(section_count: Int, window: Str, movers: Str) -> Text {
   var text = "possession {window} limits=1-{section_count}\n"
@@ -81,23 +15,77 @@ fn plan_on(section_count: Int, window: Str, movers: Str) -> Text {
   "{text}{movers}\n"
 }
 
+fn four_sections(movers: Str) -> Text { plan_on(4, "from=00:00 due=02:00", movers) }
+
 // The plan is both in the file night.plan and on standard input.
+fn run_on(args: Str, plan: Str) -> CommandResult {
+  var answer = CommandResult {}
+  with_plan_file(plan, () => { answer = run_command(args, input: plan) })
+  answer
+}
+
+fn with_plan_file(plan: Str, scene: fn()) {
+  scenarios.run(main, autostart: false, files: [("night.plan", plan)], scene)
+}
+
 fn expect_report(args: Str, plan: Str, exit_code: u8, report: Str) {
-  scenarios.run(main, autostart: false, files: [("night.plan", plan)], () => {
-    expect run_command(args, input: plan) == CommandResult { exit_code, stdout: report }
+  expect run_on(args, plan) == CommandResult { exit_code, stdout: report }
+}
+
+fn expect_refusal(plan: Str, message: Str, args: Str = "") {
+  expect run_on(args, plan) == CommandResult { exit_code: 2, stderr: "rehearse: {message}\n" }
+}
+
+test "the example is rehearsed from a file, or from standard input" with scenarios {
+  expected = CommandResult { exit_code: 1, stdout: example_report.utf8_lossy() }
+  with_plan_file(example_plan.utf8_lossy(), () => {
+    expect run_command("night.plan") == expected
+    expect run_command("", input: example_plan.utf8_lossy()) == expected
+  })
+}
+
+test "only a handback that's on time exits with 0" with scenarios {
+  up = plan_on(2, "from=01:00 due=01:02", "train Up route=1,2 speed=30km/h").trim()
+  expect run_on("", up).exit_code == 0
+  expect run_on("", "{up} start=01:00:01").exit_code == 1
+  expect run_on("", "{up}\ntrain Down route=2,1 speed=30km/h").exit_code == 1
+}
+
+test "a generated plan gets the model's report and exit code" (seed: sim.Seed) with scenarios {
+  generated = each_plan(seed)
+  is_regulated = each(false, true)
+  args = if is_regulated { "--regulate" } else { "" }
+  expected = model_report(generated, is_regulated)
+  expect_report(args, write_plan(generated), expected.exit_code, expected.report)
+}
+
+test "a plan that's missing or wrong exits with 2, and says why" with scenarios {
+  expect_refusal("", "\"x\": no such file or folder", args: "x")
+  expect_refusal("", "the plan has no possession line")
+
+  plan = four_sections("train Up route=1,4 speed=6")
+  expect_refusal(plan, "line 6: speed=6: expected a speed such as 15km/h or 10mph")
+}
+
+test "a crew after a comment that ends in a lone CR isn't left out of the night" with scenarios {
+  plan = four_sections("") + "# Crews\rcrew A site=1 setup=1h work=3h clear=1h\r"
+  expect_refusal(plan, "line 7: a line has to end with LF or CR LF")
+}
+
+test "a reader that goes away ends the tool with 141" with scenarios {
+  with_plan_file(example_plan.utf8_lossy(), () => {
+    process = start_command("night.plan")
+    process.close_output()
+    expect process.wait_for_exit(1m) == 141
   })
 }
 
 test "a train that would block another's way back is kept outside, but only with --regulate"
     with scenarios {
-  plan = plan_on(
-    4,
-    "from=00:00 due=02:00",
-    """
-      train Ballast route=1,3(30min),1 speed=30km/h
-      train Tamper route=1,4(10min),1 speed=30km/h start=00:05
-      """,
-  )
+  plan = four_sections("""
+    train Ballast route=1,3(30min),1 speed=30km/h
+    train Tamper route=1,4(10min),1 speed=30km/h start=00:05
+    """)
   expect_report("--regulate night.plan", plan, exit_code: 0, report: """
     Handback at 00:52:00, with 1h 8min to spare (due by 02:00:00)
 
@@ -303,10 +291,8 @@ test "of the trains that were kept back, the one that has waited longest goes fi
 
 test "a wrong plan is refused with --regulate too" with scenarios {
   plan = plan_on(3, "from=00:00 due=01:00", "train Ballast route=1,2 speed=30km/h")
-  with_tool(() => {
-    expect run_command("--regulate", input: plan)
-      == refused("line 5: a route has to begin and end at a limit, and section 2 isn't one")
-  })
+  message = "line 5: a route has to begin and end at a limit, and section 2 isn't one"
+  expect_refusal(plan, message, args: "--regulate")
 }
 
 test "a name to follow that isn't in the plan is refused, with its line" with scenarios {
@@ -318,22 +304,15 @@ test "a name to follow that isn't in the plan is refused, with its line" with sc
       train Tamper route=1,2 speed=30km/h after=Balast
       """,
   )
-  with_tool(() => {
-    expect run_command("", input: plan)
-      == refused("line 5: after=Balast: expected the name of a crew or a train in the plan")
-  })
+  expect_refusal(plan, "line 5: after=Balast: expected the name of a crew or a train in the plan")
 }
 
 test "a train starts late when the one that it follows is held up" with scenarios {
-  plan = plan_on(
-    4,
-    "from=00:00 due=02:00",
-    """
-      crew Drains site=2 setup=10min work=40min clear=10min
-      train Ballast route=1,3(30min),1 speed=30km/h
-      train Tamper route=4,3(10min),4 speed=30km/h start=00:40 after=Ballast
-      """,
-  )
+  plan = four_sections("""
+    crew Drains site=2 setup=10min work=40min clear=10min
+    train Ballast route=1,3(30min),1 speed=30km/h
+    train Tamper route=4,3(10min),4 speed=30km/h start=00:40 after=Ballast
+    """)
   expect_report("night.plan", plan, exit_code: 0, report: """
     Handback at 01:47:00, with 13min to spare (due by 02:00:00)
 
@@ -473,15 +452,11 @@ test "a train follows an abandoned crew once its site closes, even past the dead
 }
 
 test "a late start isn't part of being kept back" with scenarios {
-  plan = plan_on(
-    4,
-    "from=00:00 due=02:00",
-    """
-      crew Survey site=4 setup=2min work=6min clear=2min
-      train Ballast route=1,3(30min),1 speed=30km/h
-      train Tamper route=1,4(10min),1 speed=30km/h start=00:05 after=Survey
-      """,
-  )
+  plan = four_sections("""
+    crew Survey site=4 setup=2min work=6min clear=2min
+    train Ballast route=1,3(30min),1 speed=30km/h
+    train Tamper route=1,4(10min),1 speed=30km/h start=00:05 after=Survey
+    """)
   expect_report("--regulate night.plan", plan, exit_code: 0, report: """
     Handback at 00:52:00, with 1h 8min to spare (due by 02:00:00)
 
@@ -502,8 +477,6 @@ test "a late start isn't part of being kept back" with scenarios {
     """)
 }
 
-fn four_sections(movers: Str) -> Text { plan_on(4, "from=00:00 due=02:00", movers) }
-
 test "a # inside a word is refused, and doesn't throw away the rest of its line" with scenarios {
   mistyped = four_sections("""
     train Ballast route=1,4 speed=30km/h
@@ -512,10 +485,8 @@ test "a # inside a word is refused, and doesn't throw away the rest of its line"
     """)
   unspaced = four_sections("crew Weld site=4 setup=5min work=20min clear=5min# start=01:55")
   message = "a # needs a space before it to start a comment"
-  with_tool(() => {
-    expect run_command("", input: mistyped) == refused("line 8: {message}")
-    expect run_command("", input: unspaced) == refused("line 6: {message}")
-  })
+  expect_refusal(mistyped, "line 8: {message}")
+  expect_refusal(unspaced, "line 6: {message}")
 }
 
 test "a # that begins a word starts a comment, in which a # means nothing" with scenarios {
@@ -637,12 +608,10 @@ test "a crew that follows a stuck train keeps its reason, and may be too late fo
 test "the earlier line wins a tie, which can decide whether there's a handback" with scenarios {
   rails = "train Rails route=1,4 speed=30km/h"
   ballast = "train Ballast route=1,3(30min),1 speed=30km/h"
-  with_tool(() => {
-    expect run_command("", input: four_sections("{rails}\n{ballast}")).stdout
-      .starts_with("Handback at 00:36:00, with 1h 24min to spare")
-    expect run_command("", input: four_sections("{ballast}\n{rails}")).stdout
-      .starts_with("No handback: trains are deadlocked")
-  })
+  expect run_on("", four_sections("{rails}\n{ballast}")).stdout
+    .starts_with("Handback at 00:36:00, with 1h 24min to spare")
+  expect run_on("", four_sections("{ballast}\n{rails}")).stdout
+    .starts_with("No handback: trains are deadlocked")
 }
 
 test "the follower of a crew with nothing to do can lose a tie that its start would win"
@@ -680,9 +649,7 @@ test "that follower wins the tie with no after, or if the crew has its turn firs
   ballast = "train Ballast route=1,3(30min),1 speed=30km/h start=00:10"
   permit = "crew Permit site=4 start=00:10 setup=0s work=0s clear=0s"
   movers = each("{rails}\n{ballast}\n{permit}", "{rails} after=Permit\n{permit}\n{ballast}")
-  with_tool(() => {
-    expect run_command("", input: four_sections(movers)).stdout.starts_with("Handback at 00:46:00")
-  })
+  expect run_on("", four_sections(movers)).stdout.starts_with("Handback at 00:46:00")
 }
 
 test "a plan may have a byte-order mark, CR LF and sections outside its limits" with scenarios {
@@ -856,10 +823,7 @@ test "a crew and a train that follow each other are refused" with scenarios {
       crew Weld site=2 setup=5min work=10min clear=5min after=Ballast
       """,
   )
-  with_tool(() => {
-    expect run_command("", input: plan)
-      == refused("line 4: after=Weld: Ballast would have to wait for itself")
-  })
+  expect_refusal(plan, "line 4: after=Weld: Ballast would have to wait for itself")
 }
 
 test "a site on a section that's listed, but is outside the limits, is refused" with scenarios {
@@ -871,8 +835,5 @@ test "a site on a section that's listed, but is outside the limits, is refused" 
       crew Weld site=2-3 setup=5min work=10min clear=5min
       """,
   )
-  with_tool(() => {
-    expect run_command("", input: plan)
-      == refused("line 5: the limits are sections 1-2, which don't cover sections 2-3")
-  })
+  expect_refusal(plan, "line 5: the limits are sections 1-2, which don't cover sections 2-3")
 }
