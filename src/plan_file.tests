@@ -1,5 +1,6 @@
 import ./builders { sections }
 import ./plan { Stop }
+import ./statement { text_or_refusal }
 
 const track = """
   possession from=23:30 due=05:30 limits=2-4
@@ -7,6 +8,15 @@ const track = """
   section 3 length=300m
   section 4 length=400m
   """
+
+fn refusal(input: Str) -> Text {
+  text_or_refusal(() => {
+    _ = parse_plan(input)
+    "accepted"
+  })
+}
+
+fn refusal_of(lines: Str) -> Text { refusal("{track}\n{lines}") }
 
 test "a plan's lines may come in any order, and its times run on past midnight" {
   parsed = parse_plan("""
@@ -39,13 +49,6 @@ test "a plan's lines may come in any order, and its times run on past midnight" 
     ],
   }
 }
-
-fn refusal(input: Str) -> Text {
-  _ = parse_plan(input) catch e { return "{e.line else 0}: {e.message}" }
-  "accepted"
-}
-
-fn refusal_of(lines: Str) -> Text { refusal("{track}\n{lines}") }
 
 test "a plan needs one possession, and each of its sections once" {
   expect refusal("") == "0: the plan has no possession line"

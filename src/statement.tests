@@ -1,3 +1,11 @@
+// Returns what `read` does, or if the plan is refused, the line and the message. A mistake in the
+// plan as a whole is on line 0.
+pub fn text_or_refusal(read: fn() -> Text fails PlanError) -> Text {
+  read() catch e { "{e.line else 0}: {e.message}" }
+}
+
+fn reading(input: [u8]) -> Text { text_or_refusal(() => "{parse_statements(input)}") }
+
 test "comments, blank lines, CR LF and a byte-order mark are skipped" {
   input = "\u{feff}# Tonight\r\n\r\n  crew\tRéné  site=3 # relaying\r\npossession"
   expect parse_statements(input) == [
@@ -52,12 +60,7 @@ test "however its lines end, a plan is read in full or refused" (lines: List<Wri
   expect statements.map(statement => statement.name) == names
 }
 
-fn refusal(input: [u8]) -> Text {
-  _ = parse_statements(input) catch e { return "{e.line else 0}: {e.message}" }
-  "accepted"
-}
-
-test refusal {
+test reading {
   "\ngang A"             => "2: expected possession, section, crew or train, but found \"gang\""
   "crew"                 => "1: a crew needs a name"
   "section length=5m"    => "1: a section needs a number"
@@ -67,11 +70,6 @@ test refusal {
   "crew A site=1 site=2" => "1: site is given twice"
   "# note\u{85}crew A"   => "1: a line has to end with LF or CR LF"
   [0xff]                 => "1: the line isn't UTF-8"
-}
-
-fn reading(input: Str) -> Text {
-  statements = parse_statements(input) catch e { return "{e.line else 0}: {e.message}" }
-  "{statements}"
 }
 
 test "wherever a # is put, each word before a comment is read, or else the line is refused" {
