@@ -1,16 +1,8 @@
 #!/bin/sh
 # Runs regulated nights of 100 sections, 30 trains and 70 crews through the built program, $PROGRAM.
+# Each has to take under 5 seconds, and overruns.
 set -eu
-
-# Rehearses the file `plan`, which has to overrun, and may take a few seconds at most.
-rehearse() {
-  code=0
-  timeout 5 "$PROGRAM" --regulate plan > out || code=$?
-  if [ "$code" != 1 ]; then
-    echo "expected exit code 1 within 5 seconds, but got $code"
-    exit 1
-  fi
-}
+. "$(dirname "$0")/helpers.sh"
 
 # The crews hold sections 1 to 70 for an hour. Each train then runs to the far end and back, which
 # is 199 sections at 10 seconds each, and all the later ones are kept back until it has left.
@@ -20,12 +12,9 @@ awk 'BEGIN {
   for (i = 1; i <= 70; i++) print "crew C" i " site=" i " setup=5min work=50min clear=5min"
   for (i = 1; i <= 30; i++) print "train T" i " route=1,100,1 speed=36km/h"
 }' > plan
-rehearse
+expect_exit 1 timeout 5 "$PROGRAM" --regulate plan
 
-awk '
-function clock(s) { return sprintf("%02d:%02d:%02d", s / 3600, s / 60 % 60, s % 60) }
-function part(count, unit) { return count ? " " count unit : "" }
-function span(s) { return int(s / 3600) "h" part(int(s / 60) % 60, "min") part(s % 60, "s") }
+expect_report '
 function enters(i) { return 3600 + (i - 1) * 1990 }
 function line(from, until, why) { print "      " clock(from) " to " clock(until) ": " why }
 BEGIN {
@@ -51,7 +40,7 @@ BEGIN {
       line(enters(j + 1) - 10, enters(j + 1), "train T" j " holds section 1")
     }
   }
-}' | cmp - out
+}'
 
 # Trains come from both ends at different speeds, and each makes 50 stops all over the line.
 awk 'BEGIN {
@@ -67,6 +56,6 @@ awk 'BEGIN {
     print "train T" i " route=" route "," (i % 3 ? 1 : 100) " speed=" 10 + i "km/h"
   }
 }' > plan
-rehearse
+expect_exit 1 timeout 5 "$PROGRAM" --regulate plan
 head -n 1 out | grep -q '^Handback at '
 [ "$(grep -c '^  train T[0-9]*: enters at .*, leaves at ' out)" = 30 ]
