@@ -14,8 +14,6 @@ pub data Account {
 pub shared type Inspector { pub possession: Possession, pub accounts: List<Account> }
 
 pub Inspector is Line {
-  fn holder(self, section: Int) -> MoverId? { @possession.holder(section) }
-
   fn can_grant(self, run: Run) -> Bool { @possession.can_grant(run) }
 
   fn reserve(edit self, mover: MoverId, run: Run) -> Bool {

@@ -8,7 +8,6 @@ pub type MoverId = Size
 // How the tasks of crews and trains share one possession.
 // allow(slow-guard): `leave` scans the sections once for each train, as `close` does for each crew.
 pub shared port Line = Possession {
-  holder,
   can_grant,
   reserve,
   release,
