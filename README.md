@@ -1,11 +1,14 @@
 # Overnight Possession Rehearsal
 
-`rehearse` runs a night's crews and engineering trains together on a simulated clock. It predicts the handback, lists the overruns by site and train, and explains each delay by naming who held the section.
+This program lets a railway planner try out a night of engineering work before it happens, to see whether the line will be clear in time for the first passenger train.
 
-    stet build
-    tmp/main examples/relaying.plan
+For such a night, a stretch of line is closed to ordinary traffic and handed to the engineers. That's called a *possession*. Crews work on *sites* along it, and engineering trains run in and out. Each site has a *protection*, which is the safety arrangement that its crew opens before going on the track and closes once it's clear. When every site is closed and every train has gone, the line is given back, which is the *handback*. A site or a train that isn't clear by the deadline is an *overrun*.
 
-That reads this plan (with no file, it reads standard input):
+You describe the track, the crews and the trains in a plan. The program runs them together on a simulated clock, and lets only one of them hold a section of track at a time. It predicts the handback, lists the overruns, and explains each delay by naming who was in the way.
+
+## Running a plan
+
+A plan is a text file. This one is examples/relaying.plan:
 
     # A night of rerailing and drainage, with a ballast train before and a tamper after.
     possession from=23:30 due=05:30 limits=11-16
@@ -23,7 +26,14 @@ That reads this plan (with no file, it reads standard input):
     train Ballast route=11,14(35min),11 speed=15km/h
     train Tamper route=16,13(20min),11 speed=10mph start=04:30
 
-and prints:
+The engineers have sections 11 to 16 from 23:30 until 05:30. The train Ballast enters at section 11, unloads for 35 minutes in section 14, and goes back out the way that it came. The crew Drains has to stop at 04:15, whether or not its work is done.
+
+To build the program and rehearse that plan, run these two commands in this folder. If you name no file, the program reads the plan from standard input.
+
+    stet build
+    tmp/main examples/relaying.plan
+
+It prints this report:
 
     Handback at 05:39:36, 9min 36s late (due by 05:30:00)
 
@@ -48,74 +58,13 @@ and prints:
         waits 33min 23s for section 14
           04:37:37 to 05:11:00: crew Rerail holds section 14
 
-It exits with 0 if the handback is on time, 1 if it's late or trains are deadlocked, 2 if the plan or the command line is wrong, and 3 if the report couldn't be written. If its reader goes away, as after `| head`, it ends quietly with 141.
+The first line gives the handback, which is when the last site closes or the last train leaves. This night is late because the train Tamper has to wait for the crew Rerail. `Overruns` lists each site or train that's clear after the deadline, or never. `Abandoned` lists the crews that didn't complete their work. `Sites` and `Trains` give everyone's times, with each wait and who caused it.
 
-## Who goes first
-
-Of the crews and trains that may take their sections, the one that has waited longest goes first. **On a tie, the one on the earlier line of the plan goes first, and that can decide whether there's a handback.** Ties are common, since all those with no `start` or `after` are ready at `from`. On four sections of 500m, from 00:00 and due at 02:00, these two have 1h 24min to spare:
-
-    train Rails route=1,4 speed=30km/h
-    train Ballast route=1,3(30min),1 speed=30km/h
-
-With the two lines swapped, Ballast enters first, Rails blocks its way back, and they're deadlocked.
-
-## Letting one job follow another
-
-A crew or a train with `after=NAME` doesn't start until that crew or train has finished. A train has finished when it leaves, and a crew when its site closes, **even if it was abandoned.** So if the ballast train is held up, this tamper is too:
-
-    train Tamper route=4,3(10min),4 speed=30km/h start=00:40 after=Ballast
-
-The follower starts at its own `start` or in the second when NAME finishes, whichever is later, even past `due`. It then goes on as if that had been its `start`, with or without `--regulate`, unless NAME is a crew with nothing to do (see below). If it's late, the first line under it says by how much:
-
-    train Tamper: enters at 01:34:00, leaves at 01:47:00
-      starts 54min late, after train Ballast
-
-That time isn't a wait for track, so it names no holders and isn't listed under `Kept back`.
-
-**The follower of a crew with nothing to do can lose a tie that the same `start` would win.** A crew whose `setup`, `work` and `clear` are all `0s` finishes only once it has had its turn, so its follower can't go ahead of those who went earlier in that second. On the same four sections, Ballast has its turn before Permit, and so enters ahead of Rails, and the night deadlocks:
-
-    train Rails route=1,4 speed=30km/h start=00:10 after=Permit
-    train Ballast route=1,3(30min),1 speed=30km/h start=00:10
-    crew Permit site=4 start=00:10 setup=0s work=0s clear=0s
-
-Without `after=Permit`, or with Permit's line above Ballast's, Rails goes first and there's a handback.
-
-NAME may be on any line, may have several followers, and may have an `after` of its own. A plan is refused if NAME isn't in it, or if jobs follow each other in a circle.
-
-A crew's `abandon` time doesn't move. If NAME finishes at or after that time, the crew opens and closes its protection in the second when NAME finishes, and never goes on the track. `Abandoned` then names the one that it follows directly:
-
-    crew Weld: at 02:15:00, as train Ballast finishes too late for it to start
-
-Whoever follows a deadlocked train gets the line `never starts, as train Ballast never finishes`. A train then never enters, and a crew is abandoned.
-
-## Keeping trains back
-
-Trains that meet head-on, or block each other's way back, are deadlocked, and the night has no handback. With `--regulate`, before or after the plan's name, trains are kept back as the person in charge would keep them, and there's always a handback. For these two, on four sections of 500m:
-
-    train Ballast route=1,3(30min),1 speed=30km/h
-    train Tamper route=1,4(10min),1 speed=30km/h start=00:05
-
-`tmp/main --regulate night.plan` prints:
-
-    Handback at 00:52:00, with 1h 8min to spare (due by 02:00:00)
-
-    Kept back
-      train Tamper: outside section 1 from 00:05:00 to 00:35:00, for train Ballast
-
-    Trains
-      train Ballast: enters at 00:00:00, leaves at 00:35:00
-      train Tamper: enters at 00:35:00, leaves at 00:52:00
-        waits 30min for section 1
-          00:05:00 to 00:34:00: kept back for train Ballast
-          00:34:00 to 00:35:00: train Ballast holds section 1
-
-A train enters, or takes its next section, only if that section is free and the move leaves a way out. That means that all the trains inside could then leave one at a time, each running the rest of its route while the others stand still. **The test is cautious: it may keep back a train that would have got through,** since it takes no account of times. Crews are never kept back.
-
-A "kept back" line names the first train along the route that the move would shut in. `Kept back` lists each wait that has such a line, with the times of the whole wait. `outside` gives the section that the train is waiting to enter by, and `in` the one where it stands. A train that gives way to another isn't listed if its section is never left free, so keep to the order of the times under `Trains` too.
+The exit code is 0 if the handback is on time, even if a crew was abandoned. It's 1 if the handback is late or never comes, 2 if the plan or the command line is wrong, and 3 if the report couldn't be written. If the report's reader goes away, as after `| head`, the program ends quietly with 141.
 
 ## Writing a plan
 
-The track is one line of numbered sections. A line's fields may come in any order. Lines are accepted in any order too, but **the order of the crews and trains matters,** since [the earlier line wins a tie](#who-goes-first). Lines end with LF or CR LF. Fields in brackets are optional.
+The track is one line of numbered sections. A plan has one `possession` line, a `section` line for each section, and a line for each crew and each train. A line's fields may come in any order, and those in brackets below are optional.
 
 | Line | Field | Meaning |
 |-|-|-|
@@ -133,11 +82,86 @@ The track is one line of numbered sections. A line's fields may come in any orde
 | | [`start`] | When it's ready to enter. The default is `from`. |
 | | [`after`] | The name of a crew or a train that has to finish before this train starts. |
 
-A time is `23:30` or `23:30:15`, and a night may run past midnight. A duration is `45s`, `20min` or `1h30min`. Numbers are whole, and at most 4,294,967,295. A name is one word, and no two crews or trains share one. NOTES.md has the finer rules.
+A time is written as `23:30` or `23:30:15`, and a night may run past midnight. A duration is written as `45s`, `20min` or `1h30min`. Numbers are whole, and at most 4,294,967,295. A name is one word, and no two crews or trains share one. Lines end with LF or CR LF. NOTES.md has the finer rules.
 
 A `#` that begins a word starts a comment, which runs to the end of the line. If a line's first `#` is in the middle or at the end of a word, as in `after=Ballast#2`, the plan is refused, so no name can have one. Inside a comment, a `#` means nothing.
 
+Lines are accepted in any order, but **the order of the crews and trains matters,** since [the earlier line wins a tie](#who-goes-first).
+
 **Take care on a night when the clocks change.** A plan has no date, so 23:30 to 05:30 always counts as six hours. When the clocks go forward there are really only five, and a handback that's reported as on time may be up to an hour late. When they go back there are seven. On either night, write every time, including `due`, as the clock would show it without the change, and read the report's times the same way.
+
+## Keeping trains back
+
+Trains that meet head-on, or block each other's way back, are *deadlocked*, and the night has no handback. That happens in examples/tamping.plan:
+
+    # The tamper would block the ballast train's way back, unless it's kept back with --regulate.
+    possession from=00:00 due=02:00 limits=1-4
+
+    section 1 length=500m
+    section 2 length=500m
+    section 3 length=500m
+    section 4 length=500m
+
+    train Ballast route=1,3(30min),1 speed=30km/h
+    train Tamper route=1,4(10min),1 speed=30km/h start=00:05
+
+With `--regulate`, before or after the plan's name, trains are kept back as the person in charge would keep them, and there's always a handback.
+
+    tmp/main --regulate examples/tamping.plan
+
+That prints this report:
+
+    Handback at 00:52:00, with 1h 8min to spare (due by 02:00:00)
+
+    Kept back
+      train Tamper: outside section 1 from 00:05:00 to 00:35:00, for train Ballast
+
+    Trains
+      train Ballast: enters at 00:00:00, leaves at 00:35:00
+      train Tamper: enters at 00:35:00, leaves at 00:52:00
+        waits 30min for section 1
+          00:05:00 to 00:34:00: kept back for train Ballast
+          00:34:00 to 00:35:00: train Ballast holds section 1
+
+With this option, a train enters, or takes its next section, only if that section is free and the move leaves a way out. That means that all the trains inside could then leave one at a time, each running the rest of its route while the others stand still. Crews are never kept back.
+
+**The test is cautious: it may keep back a train that would have got through,** since it takes no account of times. So a night that's on time without `--regulate` can be late with it.
+
+Time kept back counts as waiting. A "kept back" line names the first train along the route that the move would shut in. `Kept back` lists each wait that has such a line, with the times of the whole wait. `outside` gives the section that the train is waiting to enter by, and `in` the one where it stands. A train that gives way to another isn't listed if its section is never left free, so keep to the order of the times under `Trains` too.
+
+## Letting one job follow another
+
+A crew or a train with `after=NAME` doesn't start until that crew or train has finished. A train has finished when it leaves, and a crew when its site closes, **even if it was abandoned.** If you add `after=Ballast` to the end of Tamper's line in examples/tamping.plan, the tamper waits for the ballast train to leave, and the report says how late that makes it:
+
+    train Tamper: enters at 00:35:00, leaves at 00:52:00
+      starts 30min late, after train Ballast
+
+The follower starts at its own `start` or in the second when NAME finishes, whichever is later, even past `due`. It then goes on as if that had been its `start`, with or without `--regulate`, unless NAME is [a crew with nothing to do](#who-goes-first). A late start isn't a wait for track, so its line comes ahead of any waits, names no holders and isn't listed under `Kept back`.
+
+NAME may be on any line, may have several followers, and may have an `after` of its own. A plan is refused if NAME isn't a crew or a train in it, if a job follows itself, or if jobs follow each other in a circle.
+
+A crew's `abandon` time doesn't move. If NAME finishes at or after that time, the crew opens and closes its protection in the second when NAME finishes, and never goes on the track. `Abandoned` then names the one that it follows directly:
+
+    crew Weld: at 02:15:00, as train Ballast finishes too late for it to start
+
+Whoever follows a train that never leaves gets a line such as `never starts, as train Ballast never finishes`. A train then never enters, and a crew is abandoned.
+
+## Who goes first
+
+Of the crews and trains that may take their sections, the one that has waited longest goes first. **On a tie, the one on the earlier line of the plan goes first, and that can decide whether there's a handback.** Ties are common, since all those with no `start` or `after` are ready at `from`. In place of the trains in examples/tamping.plan, these two have 1h 24min to spare:
+
+    train Rails route=1,4 speed=30km/h
+    train Ballast route=1,3(30min),1 speed=30km/h
+
+With the two lines swapped, Ballast enters first, Rails blocks its way back, and they're deadlocked.
+
+**The follower of a crew with nothing to do can lose a tie that the same `start` would win.** A crew whose `setup`, `work` and `clear` are all `0s` finishes only once it has had its turn, so its follower can't go ahead of those who went earlier in that second. With these lines in that plan instead, Ballast has its turn before Permit, and so enters ahead of Rails, and the night deadlocks:
+
+    train Rails route=1,4 speed=30km/h start=00:10 after=Permit
+    train Ballast route=1,3(30min),1 speed=30km/h start=00:10
+    crew Permit site=4 start=00:10 setup=0s work=0s clear=0s
+
+Without `after=Permit`, or with Permit's line above Ballast's, Rails goes first and there's a handback.
 
 ## What's proved, and what's tested
 

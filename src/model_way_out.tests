@@ -1,4 +1,4 @@
-// The test for a way out, done step by step as NOTES.md words it. It shares no code with the
+// The test for a way out, done step by step as README.md words it. It shares no code with the
 // regulator.
 
 // `paths` has, for each train, the section where it would stand after the move and then each one

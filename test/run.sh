@@ -8,6 +8,9 @@ examples=$(dirname "$0")/../examples
 expect_exit 1 "$PROGRAM" "$examples/relaying.plan"
 diff "$examples/relaying.report" out
 
+expect_exit 0 "$PROGRAM" --regulate "$examples/tamping.plan"
+diff "$examples/tamping.report" out
+
 sed 's/due=05:30/due=06:00/' "$examples/relaying.plan" > later.plan
 expect_exit 0 "$PROGRAM" < later.plan
 expect_text out 'to spare'
