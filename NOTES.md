@@ -23,7 +23,6 @@ These are the ones that neither SPEC.md nor README.md gives.
 - A section that's released can be taken in the same second.
 - A mover has no claim on the sections that it's waiting for, so later movers may take them while a crew waits for the rest of its site, or while a train is kept back. A crew can be passed over even in the second when its whole site is released, because a train lets go of its rear section only on its own turn.
 - Work that ends exactly at the `abandon` time is finished. A site that comes free exactly then isn't taken. A crew that's abandoned on its site takes its full clearing time.
-- A follower's waiting, and its place in a queue, count from when it starts.
 
 ### Deadlocks
 - A crew whose site is behind a deadlock is abandoned at its `abandon` time, or if it has none, once nothing else is left to happen. So a slow crew elsewhere can make it an overrun.

@@ -163,67 +163,41 @@ With the two lines swapped, Ballast enters first, Rails blocks its way back, and
 
 Without `after=Permit`, or with Permit's line above Ballast's, Rails goes first and there's a handback.
 
-## What's proved, and what's tested
+## What's proved, and what's only tested
+
+**The predicted times, whether trains deadlock, and the printed report are only tested.** To run every check, use `stet prove --thorough` and then `stet test --thorough --scripts`.
 
 ### Proved, for every input
 
-A *mover* is a crew or a train, and a *run* is one or more adjoining sections. A train is *stuck* if it's deadlocked, or follows a train that's stuck.
+Each proof covers one function, or the task of one crew or train. None says that a rehearsal ends, or that it can't panic.
 
-Each proof covers one function or one mover's task. None says that a rehearsal ends, or that it can't panic. **The predicted times, whether a train gets stuck, and the printing of the report are only tested.**
+- **Sections.** A request for sections is granted exactly when they're all free and inside the limits, and it's then granted whole. No request takes a section from its holder.
+- **Trains.** A train moves to one adjoining section at a time, and nobody sees it on two sections or between two. One that leaves has been at each of its stops, and holds nothing.
+- **Crews.** A crew that's done has opened its protection once and closed it once, even if it was abandoned. It takes only its own site, and holds it only while its protection is open.
+- **Following.** No train enters, and no crew goes on the track, until the one that it follows has finished.
+- **Keeping trains back.** Given where the trains stand and what's left of their routes, a move is allowed exactly when its sections are free and it leaves a way out. The train that a move is kept back for really would be shut in.
+- **The handback.** It can be declared only when every site is closed, every train has left and no section is held. Its time is that of the last to close or leave.
+- **Overruns.** By the recorded times, they're exactly the sites and trains that are clear after `due`, or never. Unless the report is lost, a plan that's accepted exits with 1 if there are any, and otherwise with 0.
+- **Delays.** Whoever is blamed for holding a section was granted it, and by the recorded times, held it just then.
+- **The plan.** In one that's accepted, every site, route, `start` and `abandon` fits the possession. A comment is cut from a line only at a `#` that begins a word.
+- **The clock.** It never goes back, or past a time that someone is waiting for.
 
-**Sections**
-- A request for a run is granted exactly when the run is inside the limits and nobody holds any of it. It's then granted whole, with no gaps, and otherwise no section changes hands. So no request takes a section from its holder.
-- A release frees just the one section, and closing a site frees just its crew's.
-- A crew holds sections only while its protection is open, and a train holds none once it has left.
+### Checked on every run
 
-**Trains**
-- A train enters at its first stop, and moves to one adjoining section at a time. It takes the next section and releases the last before any other mover can act, so it's never seen on two sections, or between two.
-- A train that finishes has been at each of its stops, has released everything, and leaves once, from its last stop. A stuck train never leaves, and keeps its section if it had entered. The order of the stops in between is only tested.
+The program panics, and prints no report, if one of these rules is broken.
 
-**Crews**
-- By the time a crew is done, it has opened its protection once and closed it once, even if it was abandoned or never started. The protection is open all the time that it waits for its site, works or clears.
-- A crew reserves only its own site, and spends no time on it unless that was granted.
-
-**Following**
-- No train enters, and no crew goes on the track, until the one that it follows has left or closed its site. That it starts as soon as it may, and that `after` is matched to the right crew or train, are only tested.
-
-**Keeping trains back**
-
-What's proved is how a move is judged, given where each train stands and which sections it still has to run through. It's only tested that `--regulate` has every train's move judged, that those positions and routes are kept up to date, and that the report gives the answers.
-- A move is allowed exactly when its sections are free and, for a train, it leaves a way out. So the trains inside always have a way out. That a train goes as soon as it may is checked at run time.
-- When a train is kept back for another, that other is on the rest of its route, and the move really would shut it in. That it's the first along the route is only tested.
-- If any trains are inside, one of them has no train on the rest of its route, and isn't kept back from any move along it.
-
-**The handback and the overruns**
-- Asking for the handback succeeds exactly when every site is closed, every train has left and no section is held. So a crew or a train that's yet to start prevents it. A handback can't be declared in any other way.
-- A night with a stuck train has no handback. On any other night, it's at the time when the last site closed or the last train left, or at `from` if the plan has no movers. That the line is clear by then is checked at run time.
-- The overruns are exactly the stuck trains, and the sites and trains that close or leave after `due`, each by the right amount. That includes abandoned crews and deadlocked nights.
-- A plan that's accepted is rehearsed. Unless the report is lost, the exit code is then 1 if there's an overrun, and otherwise 0, even if a crew was abandoned. It's 2 if the plan can't be read or is refused.
-
-**Delays**
-- A mover that's blamed for holding a section really was granted it, and by the recorded times, held it for the part of the wait that it's blamed for. That those times are right, and that no wait or holder is left out, are only tested.
-
-**The plan and the clock**
-- In a plan that's accepted, every site and route is inside the limits, every route begins and ends at a limit, and `start` and `abandon` are in order and inside the possession. That a good plan is accepted, and read as it was written, is only tested.
-- A line is cut short only at its first `#`, and only if that begins a word. If it doesn't, the line is refused. Splitting the plan into lines, and reading what's left of each, are only tested.
-- The clock never goes back, or past a time that a mover is waiting for.
-
-### Checked at run time
-
-The program panics, and prints no report, unless:
-- A mover releases only a section that it holds, no site opens or closes twice, and a train leaves just once and with nothing held.
-- A mover's sections are free when its turn comes.
-- On a regulated night, the clock moves on only when everyone who's waiting for free sections is a train that has to be kept back.
-- The line is clear when every mover has ended and none is stuck.
+- Nobody releases a section that they don't hold, no site opens or closes twice, and a train leaves just once.
+- A crew's or a train's sections are free when its turn comes.
+- With `--regulate`, the clock doesn't move on while anyone who may go is still waiting.
+- The line is clear at the end of any night on which every train leaves.
 
 ### Only tested
 
-These are tested on examples, and on generated plans with up to 8 sections and 20 movers, whose tracks, times and speeds all vary. They're run with and without `--regulate`, and with and without `after`.
-- The tasks running together. In many orders of the tasks, it's checked at every step that no section has two holders, that a train is never seen between taking a section and releasing its last, that no follower is on the track before the one that it follows has finished, and that the handback would be refused until everyone is done.
-- The predicted times, when a follower starts, who goes first, finding a deadlock, and that the order of the tasks changes nothing. They're compared with a plain second-by-second model.
-- That a regulated night ends, with every train gone and a handback. Who's kept back, when and for whom is compared with that model, which looks for a way out by sending the trains out one at a time.
-- That the clock can't overflow. A plan is refused if its times could add up to more than 64 bits hold, and no generated night outlasts that sum.
-- That a circle of followers is refused, and nothing else is taken for one. That's tried on every way in which five movers can follow each other.
-- That every second of a wait for track is put down to exactly those who were in the way, or else has exactly one "kept back" line.
-- That a crew is abandoned "while waiting for its site" only if the report shows that wait and a holder, and that the one it follows is called too late exactly when that finished at or after the crew's `abandon` time.
-- Reading the plan, and writing the report. Each generated plan is written out and given to the command, whose whole report and exit code are compared with the model's. A script also checks every line of the report for 500 sections and 550 movers, for a chain of 5,000 followers, and for a regulated night of 100 sections, 30 trains and 70 crews, which has to take under 5 seconds.
+- **The predictions.** The times, the order of a train's stops, who goes first, when a follower starts and who's deadlocked are compared with a plain second-by-second model.
+- **The tasks running together.** In many orders of the tasks, the prediction is the same, and the rules for sections, following and the handback hold at every step.
+- **A whole night with `--regulate`.** Every move is judged, from positions that are up to date, and the night ends with a handback. Who's kept back, when and for whom is compared with the model.
+- **The explanations.** No wait or holder is left out, and the reason given for abandoning a crew agrees with the rest of the report.
+- **Reading a plan.** A good plan is accepted and read as it was written, including its lines and whom each `after` names. A circle of followers is refused, and so is a night that could overflow the clock.
+- **Printing the report.** The whole report and the exit code are compared with the model's.
+
+The tests use examples, and thousands of generated plans with up to 8 sections and 20 crews and trains, both with and without `--regulate` and `after`. Scripts also check every line of the report for 500 sections with 550 crews and trains, for a chain of 5,000 followers, and for a regulated night of 30 trains and 70 crews, which has to take under 5 seconds.
