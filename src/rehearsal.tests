@@ -6,7 +6,7 @@ import ./night_clock { Seconds }
 import ./outcome { Ending, Spell }
 import ./plan { Crew, Mover }
 import ./run { Run }
-import ./samples { each_plan }
+import ./samples { each_batch, each_plan }
 
 fn Night.endings(self) -> List<(Ending, Int)> {
   @outcomes.map(outcome => (outcome.ending, Int(outcome.ended_at)))
@@ -232,8 +232,11 @@ test "a crew that's abandoned because of a deadlock lets its follower start" {
 }
 
 test "in any order of the tasks, a night goes as the plain model says" (seed: sim.Seed) {
-  generated = each_plan(seed)
   is_regulated = each(false, true)
+  for generated in each_batch(seed) { expect_modelled_outcomes(generated, is_regulated) }
+}
+
+fn expect_modelled_outcomes(generated: Plan, is_regulated: Bool) {
   expected = model_outcomes(generated, is_regulated)
   night = simulate(only: [], () => rehearse(generated, is_regulated))
   expect night.outcomes == expected
@@ -308,8 +311,11 @@ fn is_safe(night_plan: Plan, accounts: [Account], can_hand_back: Bool) -> Bool {
 }
 
 test "the safety rules hold at every step, in any order of the tasks" (seed: sim.Seed) {
-  generated = each_plan(seed)
   is_regulated = each(false, true)
+  for generated in each_batch(seed) { expect_safe(generated, is_regulated) }
+}
+
+fn expect_safe(generated: Plan, is_regulated: Bool) {
   accounts = generated.movers.map(_ => Account {})
   with Line = Inspector { possession: take_possession(generated), accounts } {
     _ = always(

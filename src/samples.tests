@@ -20,20 +20,34 @@ type SampleJob =
   | crew(Place, Place, setup: Brief, work: Brief, clearing: Brief, patience: Brief?)
   | train(enters_low: Bool, stops: Stops, leaves_low: Bool, pace: Pace)
 
+// Every property of a night is tried on every kind of plan.
+table Kind              | is_busy: Bool | has_followers: Bool {
+  sample                | false         | false
+  busy                  | true          | false
+  sample_with_followers | false         | true
+  busy_with_followers   | true          | true
+}
+
+// A thorough run tries all 128 values of a sim.Seed, which makes 4,096 plans of each kind. With a
+// parameter of any other type, the kinds would share one allowance of inputs, and get far fewer.
 const plans_per_seed = 32
 
-// Makes the test run once for each of the seed's plans, of every kind: samples and busy nights,
-// each with and without followers. Every property of a night is tried on all of them.
-//
-// A thorough run tries all 128 seeds, which makes 4,096 plans of each kind. A test with a parameter
-// of any other type would have far fewer inputs, since the kinds would share one allowance.
+// Makes the test run once for each of the seed's plans, of every kind.
 pub fn each_plan(seed: sim.Seed) -> Plan {
-  is_busy = each(false, true)
-  has_followers = each(false, true)
-  var rng = random.new(Int(seed) * plans_per_seed + each(0..plans_per_seed))
+  draw_plan(each(Kind.all), seed, each(0..plans_per_seed))
+}
 
-  var generated = if is_busy { busy_plan(edit rng) } else { sample_plan(edit rng) }
-  if has_followers { add_followers(edit generated, edit rng) }
+// The same plans, with one run for each kind. That's for a test that calls `simulate`, which
+// repeats every run in several orders, and would be slow with a run for each plan.
+pub fn each_batch(seed: sim.Seed) -> List<Plan> {
+  kind = each(Kind.all)
+  List.filled_by(plans_per_seed, number => draw_plan(kind, seed, number))
+}
+
+fn draw_plan(kind: Kind, seed: sim.Seed, number: Int) -> Plan {
+  var rng = random.new(Int(seed) * plans_per_seed + number)
+  var generated = if kind.is_busy { busy_plan(edit rng) } else { sample_plan(edit rng) }
+  if kind.has_followers { add_followers(edit generated, edit rng) }
   generated
 }
 
